@@ -1,0 +1,126 @@
+// Recognizing a room in its rotated and mirrored copies.
+import codec
+import sha256
+import ./floor { Floor }
+
+// Returns a text that a floor shares with all of its copies, however thick their outer walls are.
+pub fn fingerprint(floor: Floor) -> Text {
+  claim any turn: Turn { result == digest(turned(floor, turn)) }
+  claim every turn: Turn { not digest(turned(floor, turn)) < result }
+
+  all_turns.map(turn => digest(turned(floor, turn))).min() else panic("there are eight turns")
+}
+
+// Every rotation and reflection is a series of these two.
+pub spec fn is_quarter_turn(original: Floor, other: Floor) -> Bool {
+  other.height == original.width
+    and other.width == original.height
+    and every row in 0..other.height {
+      every column in 0..other.width {
+        other.free[row][column] == original.free[original.height - 1 - column][row]
+      }
+    }
+}
+
+pub spec fn is_mirror_image(original: Floor, other: Floor) -> Bool {
+  other.height == original.height
+    and other.width == original.width
+    and every row in 0..other.height {
+      every column in 0..other.width {
+        other.free[row][column] == original.free[row][original.width - 1 - column]
+      }
+    }
+}
+
+pub proof fn rotated_copy_is_recognized(original: Floor, other: Floor) {
+  require is_quarter_turn(original, other)
+  claim fingerprint(other) == fingerprint(original)
+
+  prove every turn: Turn {
+    identical(turned(other, turn), turned(original, turn.after_quarter_turn()))
+  } by {
+    same_cells(turned(other, turn), turned(original, turn.after_quarter_turn()))
+  }
+}
+
+pub proof fn mirrored_copy_is_recognized(original: Floor, other: Floor) {
+  require is_mirror_image(original, other)
+  claim fingerprint(other) == fingerprint(original)
+
+  prove every turn: Turn {
+    identical(turned(other, turn), turned(original, turn.after_mirror()))
+  } by {
+    same_cells(turned(other, turn), turned(original, turn.after_mirror()))
+  }
+}
+
+// One of the eight ways to rotate or mirror a grid: flip it, and then swap its axes.
+data Turn { flips_rows: Bool, flips_columns: Bool, swaps_axes: Bool }
+
+const all_turns: List<Turn> = List.filled_by(8, i => Turn {
+  flips_rows: i % 2 == 1,
+  flips_columns: i % 4 >= 2,
+  swaps_axes: i >= 4,
+})
+
+fn turned(floor: Floor, turn: Turn) -> Floor {
+  (height, width) = if turn.swaps_axes {
+    (floor.width, floor.height)
+  } else {
+    (floor.height, floor.width)
+  }
+
+  Floor(height, width, (row, column) => {
+    (r, c) = if turn.swaps_axes { (column, row) } else { (row, column) }
+    floor.is_free(
+      if turn.flips_rows { floor.height - 1 - r } else { r },
+      if turn.flips_columns { floor.width - 1 - c } else { c },
+    )
+  })
+}
+
+// Hashes the smallest rectangle that holds all of the free cells. Saved scenes are compared by
+// this, so a change to it has to work out their fingerprints again.
+fn digest(floor: Floor) -> Text {
+  var drawing = List<u8>()
+  if bounds(floor) is some(box) {
+    for row in box.top..=box.bottom {
+      for column in box.left..=box.right {
+        drawing.push(if floor.is_free(row, column) { '.' } else { '#' })
+      }
+
+      drawing.push('\n')
+    }
+  }
+
+  codec.hex(sha256.sha256(drawing))
+}
+
+data Bounds { top: Int, bottom: Int, left: Int, right: Int }
+
+// Returns none if no cell is free.
+fn bounds(floor: Floor) -> Bounds? {
+  Bounds {
+    top: try floor.free.find_where(cells => cells.has(true)),
+    bottom: try floor.free.find_last_where(cells => cells.has(true)),
+    left: try floor.free.filter_map(cells => cells.find(true)).min(),
+    right: try floor.free.filter_map(cells => cells.find_last_where(is_free => is_free)).max(),
+  }
+}
+
+spec fn Turn.after_quarter_turn(self) -> Turn {
+  Turn { flips_rows: not @flips_columns, flips_columns: @flips_rows, swaps_axes: not @swaps_axes }
+}
+
+spec fn Turn.after_mirror(self) -> Turn { Turn { ..self, flips_columns: not @flips_columns } }
+
+proof fn same_cells(a: Floor, b: Floor) {
+  require a.height == b.height and a.width == b.width
+  require every row in 0..a.height {
+    every column in 0..a.width { a.free[row][column] == b.free[row][column] }
+  }
+
+  claim identical(a, b)
+
+  prove every row in 0..a.height { a.free[row] == b.free[row] }
+}
