@@ -9,11 +9,13 @@ import server/members
 import server/saved_state
 import ./accounts
 import ./people
+import ./scene_routes
 import ./state { admin_rank, database }
 
 fn add_routes(edit router: http.Router<Text>) {
   accounts.add_routes(edit router)
   people.add_routes(edit router)
+  scene_routes.add_routes(edit router)
   router.health("/healthz", () => true)
 }
 

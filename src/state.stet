@@ -1,6 +1,10 @@
 // The stored data, and the rules that every change to it follows.
+part access, admission
+
 import server/saved_state { Tx }
 import server/store
+import ./inspection { Layout }
+import ./scene { Scene }
 
 // A person has one role at most. Until the admin gives them one, they can't do anything.
 pub type Role = designer | reviewer | custodian
@@ -10,6 +14,8 @@ pub const admin_rank = 1
 
 pub type State {
   pub roles: store.Table<Text, Role> = store.Table(),  // by member id
+  scenes: store.Table<Text, Scene> = store.Table(),
+  layouts: store.Table<Text, Layout> = store.Table(),  // by scene id
 }
 
 pub State is store.Tables
@@ -21,11 +27,26 @@ pub State is saved_state.Stored {
 
   // These are proved for every route, and checked again before each change is saved.
   fn rules(before: State, after: State, edit tx: Tx) {
-    State { roles } = after
+    State { roles, scenes, layouts } = after
 
     set_by_admin =
       roles.all_changes(before.roles, (id, _, _) => tx.role >= admin_rank and id != tx.user_id)
     kept_roles = tx.keeps_rule("only the admin sets roles, and never their own", set_by_admin)
     proved require kept_roles
+
+    in_order =
+      scenes.all_changes(before.scenes, (_, was, now) => before.allows_step(tx.user_id, was, now))
+    kept_order = tx.keeps_rule("a scene takes each step in turn, by the right person", in_order)
+    proved require kept_order
+
+    kept_layouts =
+      tx.keeps_rule("a layout never changes", layouts.all_old_rows(before.layouts, _ => false))
+    proved require kept_layouts
   }
+}
+
+// Whether this person may change a scene's record in this way. None stands for no record.
+fn State.allows_step(self, person: Str, was: Scene?, now: Scene?) -> Bool {
+  scene = now else return false
+  was is none and @roles.get(person) == :designer and scene.designer == person
 }

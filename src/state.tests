@@ -1,5 +1,6 @@
 // These tests break each rule in `State.rules` on purpose. The routes never do, so nothing else
 // would notice if a rule were weakened or removed.
+import ./floor { Cell }
 
 // Returns the name of the rule that `user_id` would break by making this edit.
 fn broken_rule(before: State, user_id: Str, make_edit: fn(edit State)) -> Text? {
@@ -15,4 +16,51 @@ test "only the admin sets roles, and never their own" {
   expect broken_rule(State {}, "admin", state => state.roles.put("cy", :custodian)) is none
   expect broken_rule(State {}, "dee", state => state.roles.put("cy", :custodian)) == rule
   expect broken_rule(State {}, "admin", state => state.roles.put("admin", :custodian)) == rule
+}
+
+const out_of_turn = "a scene takes each step in turn, by the right person"
+
+fn staffed() -> State {
+  var state = State {}
+  state.roles.put("dee", :designer)
+  state.roles.put("rae", :reviewer)
+  state.roles.put("cy", :custodian)
+  state
+}
+
+fn holding(scene: Scene) -> State {
+  var state = staffed()
+  state.scenes.put("s", scene)
+  state
+}
+
+fn rule_against(before: State, user_id: Str, scene: Scene) -> Text? {
+  broken_rule(before, user_id, state => state.scenes.put("s", scene))
+}
+
+const submitted = Scene {
+  title: "Galley",
+  kind: :kitchen,
+  deliberately_unreachable: false,
+  fingerprint: "galley",
+  submitted_at: Moment.epoch(),
+  stage: :in_review,
+  designer: "dee",
+}
+
+test "only a designer adds a scene, in their own name, and nobody removes one" {
+  expect rule_against(staffed(), "dee", submitted) is none
+  expect rule_against(staffed(), each("dee", "rae"), Scene { ..submitted, designer: "rae" })
+    == out_of_turn
+  expect broken_rule(holding(submitted), "dee", state => state.scenes.remove("s")) == out_of_turn
+}
+
+test "a layout never changes" {
+  corner = Cell { row: 0, column: 0 }
+  layout = Layout { grid: ["."], start: corner, goal: corner, robot_width: 1 }
+  var before = staffed()
+  before.layouts.put("s", layout)
+  wider = Layout { ..layout, grid: [".."] }
+  expect broken_rule(before, "dee", state => state.layouts.put("s", wider))
+    == "a layout never changes"
 }

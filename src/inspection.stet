@@ -1,0 +1,51 @@
+// What a designer submits, and the checks that it gets before any person looks at it.
+import json { Json }
+import ./copies
+import ./floor { Cell, Floor, Grid }
+import ./reach { RobotWidth, fits, has_route }
+import ./scene { Fault, Kind, Title }
+
+// The part of a scene that's secret once it's in the test collection.
+pub data Layout is Json { grid: Grid, start: Cell, goal: Cell, robot_width: RobotWidth }
+  where is_inside(grid, start), "must have its start inside the grid",
+    is_inside(grid, goal), "must have its goal inside the grid"
+
+fn is_inside(grid: Grid, cell: Cell) -> Bool { cell.row < grid.size and cell.column < grid[0].size }
+
+pub data Design is Json {
+  title: Title,
+  kind: Kind,
+  layout: Layout,
+  deliberately_unreachable: Bool = false,
+}
+
+// The robot fits where it starts, and can reach its goal unless the designer says that it can't.
+pub spec fn Design.is_sound(self) -> Bool {
+  Layout { grid, start, goal, robot_width } = @layout
+  fits(Floor.of(grid), robot_width, start.row, start.column)
+    and has_route(Floor.of(grid), robot_width, start, goal) != @deliberately_unreachable
+}
+
+// Only `inspect` makes one of these, so no scene is saved without its checks.
+pub type Inspection {
+  pub readonly design: Design,
+  pub readonly fault: Fault?,
+  pub readonly fingerprint: Text,
+}
+  claim (@fault is none) == @design.is_sound()
+  claim @fingerprint == copies.fingerprint(Floor.of(@design.layout.grid))
+
+pub fn inspect(design: Design) -> Inspection {
+  Layout { grid, start, goal, robot_width } = design.layout
+  floor = Floor.of(grid)
+  fault = fault_for(reach.reach(floor, robot_width, start, goal), design.deliberately_unreachable)
+  Inspection { design, fault, fingerprint: copies.fingerprint(floor) }
+}
+
+table fault_for(found: reach.Reach, deliberately_unreachable: Bool) -> Fault? {
+  :start_blocked | _     => :start_blocked
+  :unreachable   | false => :goal_unreachable
+  :unreachable   | true  => none
+  :reachable     | false => none
+  :reachable     | true  => :goal_reachable
+}

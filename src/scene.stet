@@ -1,0 +1,46 @@
+// A scene's record, and the stages that it goes through. Its layout is kept apart from this.
+import json { Json }
+
+pub type Title = Text
+  where not it.is_blank() and it.char_count() <= 200, "must have 1 to 200 characters"
+
+pub type Kind = kitchen | living_room | bedroom | bathroom | hallway | office | storeroom | workshop
+
+// Why the service returns a scene to its designer.
+pub table Fault    | message: Str {
+  start_blocked    | "The robot doesn't fit at the starting point."
+  goal_unreachable | "The robot can't reach the goal, and that wasn't declared deliberate."
+  goal_reachable   | "The goal was declared unreachable, but the robot can reach it."
+}
+
+pub type Stage = returned(Fault) | in_review
+
+pub data Scene {
+  title: Title,
+  kind: Kind,
+  deliberately_unreachable: Bool,
+  fingerprint: Text,
+  submitted_at: Moment,
+  stage: Stage,
+  designer: Text,
+}
+
+// Why a scene was turned down. Notices have fixed words, so that neither the service nor a person
+// can describe a secret room in one.
+pub data Notice is Json { reason: Text, message: Text }
+
+pub fn Stage.notice(self) -> Notice? {
+  match self {
+    :returned(fault) => Notice { reason: fault.name, message: fault.message }
+    :in_review => none
+  }
+}
+
+pub type Status = returned | in_review
+
+pub fn Stage.status(self) -> Status {
+  match self {
+    :returned(_) => :returned
+    :in_review => :in_review
+  }
+}

@@ -1,0 +1,32 @@
+// The routes for submitting, judging and reading scenes.
+import codec
+import error
+import server/http { Created, Reply, Request, Response, SignedIn }
+import server/verbs { Verbs }
+import ./inspection { Design, inspect }
+import ./state { database, SceneView }
+
+pub fn add_routes(edit router: http.Router<Text>) {
+  // The largest grid alone takes 64 KiB.
+  // allow(mass-assignment): the designer chooses all of a Layout.
+  router.with(http.Options { max_body: 128 << 10 }, group => group.write("POST /scenes", submit))
+  router.read("GET /scenes/:id", show)
+}
+
+fn submit(caller: SignedIn<Text>, request: Request, design: Design) -> Response {
+  // The change tests this too. Here it keeps anyone who has merely signed up from causing work.
+  database.state().viewer(caller.id).must_be(:designer)
+  inspection = request.compute(() => inspect(design))
+
+  // An id from the store would tell how much else has been saved.
+  id = codec.hex(Random.bytes(16))
+  database.write(
+    request,
+    caller,
+    (state, tx) => Created(state.submit(tx, id, inspection)).respond(),
+  )
+}
+
+fn show(caller: SignedIn<Text>, request: Request, id: Str) -> SceneView {
+  database.read(request, state => error.found(state.show_scene(state.viewer(caller.id), id)))
+}
