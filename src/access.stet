@@ -27,6 +27,13 @@ fn wrong_role() -> error.Error {
   error.forbidden("Your role doesn't allow that.", code: "wrong_role")
 }
 
+// Roles can change hands, so having the right one doesn't show that this is a different person.
+fn must_be_new_to(scene: Scene, person: Str) {
+  if scene.designer == person or scene.reviewer == person {
+    fail error.forbidden("You can't judge a scene that you designed or reviewed.", code: "own_work")
+  }
+}
+
 pub data SceneView is Json {
   id: Text,
   title: Text,

@@ -2,6 +2,7 @@
 part of state
 
 import ./inspection { Design, Inspection }
+import ./scene { Flaw }
 
 pub fn State.submit(edit self, tx: Tx, id: Str, inspection: Inspection) -> SceneView {
   claim if succeeds {
@@ -29,5 +30,21 @@ pub fn State.submit(edit self, tx: Tx, id: Str, inspection: Inspection) -> Scene
 
   @scenes.insert(id, scene)
   @layouts.insert(id, layout)
+  summary(id, scene)
+}
+
+// Approves the scene as realistic, unless the reviewer found a flaw.
+pub fn State.review(edit self, tx: Tx, id: Str, flaw: Flaw?) -> SceneView {
+  @viewer(tx.user_id).must_be(:reviewer)
+  var scene = error.found(@scenes.get(id))
+  if scene.stage is not :in_review {
+    fail error.conflict("The scene isn't waiting for a review.", code: "wrong_stage")
+  }
+
+  must_be_new_to(scene, tx.user_id)
+
+  scene.stage = if flaw is some(found) { :rejected(found) } else { :approved }
+  scene.reviewer = tx.user_id
+  @scenes.put(id, scene)
   summary(id, scene)
 }

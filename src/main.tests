@@ -147,3 +147,47 @@ test "only designers submit, and they don't see each other's submissions" with s
     expect anonymous().get(path).status() == 401
   })
 }
+
+// Returns the new scene's path.
+fn Team.submitted(self, wanted: Design) -> Text {
+  "/scenes/{submit(@designer, wanted).text_at("id")}"
+}
+
+fn approve(reviewer: TestClient, path: Str) -> Reply { reviewer.post("{path}/approve", "") }
+
+test "only a reviewer approves a scene, and only while it's in review" with scenarios {
+  with_server(() => {
+    team = Team()
+    path = team.submitted(design(galley))
+    for person in [team.designer, team.custodian] { expect approve(person, path).status() == 403 }
+    expect approve(team.reviewer, path).text_at("status") == "approved"
+    expect approve(team.reviewer, path).status() == 409
+    expect approve(team.reviewer, team.submitted(design(walled))).status() == 409
+    expect approve(team.reviewer, "/scenes/none").status() == 404
+  })
+}
+
+test "a rejection has a fixed reason, with no layout and no words of the reviewer's"
+    with scenarios {
+  with_server(() => {
+    team = Team()
+    path = team.submitted(design(galley))
+    for gossip in [`{"reason":"like the test galley"}`, `{"reason":"wrong_kind","note":".TT.."}`] {
+      expect team.reviewer.post("{path}/reject", gossip).status() == 400
+    }
+
+    expect team.reviewer.post("{path}/reject", `{"reason":"wrong_kind"}`).status() == 200
+    shown = team.designer.get(path)
+    expect shown.text_at("status") == "rejected" and shown.text_at("notice.reason") == "wrong_kind"
+    expect not shown.contains("layout")
+  })
+}
+
+test "a designer who becomes a reviewer can't review their own scene" with scenarios {
+  with_server(() => {
+    team = Team()
+    path = team.submitted(design(galley))
+    _ = appoint(team.admin, "dee", "reviewer")
+    expect approve(team.designer, path).text_at("error") == "own_work"
+  })
+}

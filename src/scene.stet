@@ -13,7 +13,15 @@ pub table Fault    | message: Str {
   goal_reachable   | "The goal was declared unreachable, but the robot can reach it."
 }
 
-pub type Stage = returned(Fault) | in_review
+// Why a reviewer rejects a scene.
+pub table Flaw          | message: Str {
+  unrealistic_shape     | "The room's walls or proportions aren't realistic."
+  unrealistic_furniture | "The room's furniture isn't realistic."
+  unrealistic_task      | "The start, the goal or the robot's width isn't realistic."
+  wrong_kind            | "The room doesn't look like the kind that it was said to be."
+}
+
+pub type Stage = returned(Fault) | in_review | rejected(Flaw) | approved
 
 pub data Scene {
   title: Title,
@@ -23,6 +31,7 @@ pub data Scene {
   submitted_at: Moment,
   stage: Stage,
   designer: Text,
+  reviewer: Text? = none,
 }
 
 // Why a scene was turned down. Notices have fixed words, so that neither the service nor a person
@@ -32,15 +41,18 @@ pub data Notice is Json { reason: Text, message: Text }
 pub fn Stage.notice(self) -> Notice? {
   match self {
     :returned(fault) => Notice { reason: fault.name, message: fault.message }
-    :in_review => none
+    :rejected(flaw) => Notice { reason: flaw.name, message: flaw.message }
+    :in_review | :approved => none
   }
 }
 
-pub type Status = returned | in_review
+pub type Status = returned | in_review | rejected | approved
 
 pub fn Stage.status(self) -> Status {
   match self {
     :returned(_) => :returned
     :in_review => :in_review
+    :rejected(_) => :rejected
+    :approved => :approved
   }
 }

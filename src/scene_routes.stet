@@ -1,9 +1,11 @@
 // The routes for submitting, judging and reading scenes.
 import codec
 import error
+import json { Json }
 import server/http { Created, Reply, Request, Response, SignedIn }
 import server/verbs { Verbs }
 import ./inspection { Design, inspect }
+import ./scene { Flaw }
 import ./state { database, SceneView }
 
 pub fn add_routes(edit router: http.Router<Text>) {
@@ -11,6 +13,8 @@ pub fn add_routes(edit router: http.Router<Text>) {
   // allow(mass-assignment): the designer chooses all of a Layout.
   router.with(http.Options { max_body: 128 << 10 }, group => group.write("POST /scenes", submit))
   router.read("GET /scenes/:id", show)
+  router.write("POST /scenes/:id/approve", approve)
+  router.write("POST /scenes/:id/reject", reject)
 }
 
 fn submit(caller: SignedIn<Text>, request: Request, design: Design) -> Response {
@@ -29,4 +33,20 @@ fn submit(caller: SignedIn<Text>, request: Request, design: Design) -> Response 
 
 fn show(caller: SignedIn<Text>, request: Request, id: Str) -> SceneView {
   database.read(request, state => error.found(state.show_scene(state.viewer(caller.id), id)))
+}
+
+fn approve(caller: SignedIn<Text>, request: Request, id: Str) -> Response {
+  database.write(
+    request,
+    caller,
+    (state, tx) => http.json_of(200, state.review(tx, id, flaw: none)),
+  )
+}
+
+data Rejection is Json { reason: Flaw }
+
+fn reject(caller: SignedIn<Text>, request: Request, id: Str, rejection: Rejection) -> Response {
+  database.write(request, caller, (state, tx) => {
+    http.json_of(200, state.review(tx, id, flaw: rejection.reason))
+  })
 }

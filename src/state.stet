@@ -48,5 +48,19 @@ pub State is saved_state.Stored {
 // Whether this person may change a scene's record in this way. None stands for no record.
 fn State.allows_step(self, person: Str, was: Scene?, now: Scene?) -> Bool {
   scene = now else return false
-  was is none and @roles.get(person) == :designer and scene.designer == person
+  role = @roles.get(person)
+  earlier = was
+    else return role == :designer
+      and scene.designer == person
+      and scene.stage is :in_review | :returned(_)
+
+  match scene.stage {
+    :returned(_) | :in_review => false
+    :rejected(_) | :approved => {
+      earlier.stage is :in_review
+        and role == :reviewer
+        and person != earlier.designer
+        and scene == Scene { ..earlier, stage: scene.stage, reviewer: person }
+    }
+  }
 }

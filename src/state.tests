@@ -64,3 +64,20 @@ test "a layout never changes" {
   expect broken_rule(before, "dee", state => state.layouts.put("s", wider))
     == "a layout never changes"
 }
+
+const approved = Scene { ..submitted, stage: :approved, reviewer: "rae" }
+
+test "a review is made once, by a reviewer who didn't design the scene, and changes nothing else" {
+  expect rule_against(holding(submitted), "rae", approved) is none
+  expect rule_against(staffed(), "dee", approved) == out_of_turn
+  expect rule_against(holding(submitted), "cy", Scene { ..approved, reviewer: "cy" }) == out_of_turn
+  expect rule_against(holding(submitted), "rae", Scene { ..approved, fingerprint: "other" })
+    == out_of_turn
+  expect rule_against(holding(approved), "rae", submitted) == out_of_turn
+
+  returned = holding(Scene { ..submitted, stage: :returned(:goal_unreachable) })
+  expect rule_against(returned, "rae", approved) == out_of_turn
+
+  own = holding(Scene { ..submitted, designer: "rae" })
+  expect rule_against(own, "rae", Scene { ..approved, designer: "rae" }) == out_of_turn
+}
