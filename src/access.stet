@@ -4,7 +4,7 @@ part of state
 
 import error
 import json { Json }
-import ./scene { Kind, Notice, Status }
+import ./scene { Kind, Notice, Stage, Status }
 
 // Someone who has a role, as it is at this moment.
 pub check Viewer { id: Text, role: Role }
@@ -28,8 +28,8 @@ fn wrong_role() -> error.Error {
 }
 
 // Roles can change hands, so having the right one doesn't show that this is a different person.
-fn must_be_new_to(scene: Scene, person: Str) {
-  if scene.designer == person or scene.reviewer == person {
+fn Viewer.must_be_new_to(self, scene: Scene) {
+  if scene.designer == @id or scene.reviewer == @id {
     fail error.forbidden("You can't judge a scene that you designed or reviewed.", code: "own_work")
   }
 }
@@ -42,33 +42,88 @@ pub data SceneView is Json {
   submitted_at: Moment,
   status: Status,
   notice: Notice?,
+  collection: Collection?,
+  copy_of: Original?,
   layout: Layout? = none,
 }
 
-fn Viewer.knows_of(self, scene: Scene) -> Bool { @role is not :designer or scene.designer == @id }
+// The first scene that was accepted with the same room.
+pub data Original { id: Text, collection: Collection }
+
+pub fn Viewer.sees(self, collection: Collection) -> Bool {
+  collection is :practice or @role is :custodian
+}
+
+fn Viewer.knows_of(self, scene: Scene) -> Bool {
+  @role is not :designer or scene.designer == @id or scene.stage.collection() == :practice
+}
 
 // A scene that was turned down may have the same room as a secret one, as an earlier draft does, so
 // its layout isn't shown again.
 fn Viewer.sees_layout(self, scene: Scene) -> Bool {
-  @role is :custodian or scene.stage is :in_review
+  match scene.stage {
+    :in_review => true
+    :accepted(collection) => @sees(collection)
+    :returned(_) | :rejected(_) | :approved | :declined => @role is :custodian
+  }
 }
 
-fn summary(id: Str, scene: Scene) -> SceneView {
+fn State.summary(self, viewer: Viewer, id: Str, scene: Scene) -> SceneView {
+  claim result.layout is none
+  claim if viewer.role is not :custodian {
+    result.collection != :test and result.copy_of?.collection != :test
+  }
+
+  // To an outsider, a secret scene is still waiting for the custodian.
+  is_hidden = scene.stage.collection() is some(collection) and not viewer.sees(collection)
+  stage: Stage = if is_hidden { :approved } else { scene.stage }
   SceneView {
     id,
     title: scene.title,
     kind: scene.kind,
     deliberately_unreachable: scene.deliberately_unreachable,
     submitted_at: scene.submitted_at,
-    status: scene.stage.status(),
-    notice: scene.stage.notice(),
+    status: stage.status(),
+    notice: stage.notice(),
+    collection: stage.collection(),
+    copy_of: @original(viewer, id, scene.fingerprint),
   }
 }
 
-// Returns none if there's no such scene, or the viewer may not know of it.
+fn State.original(self, viewer: Viewer, id: Str, fingerprint: Str) -> Original? {
+  KnownRoom { collection, first_scene } = try @rooms.get(fingerprint)
+  if first_scene == id or not viewer.sees(collection) { return none }
+  Original { id: first_scene, collection }
+}
+
+// Returns none if there's no such scene, or the viewer may not know of it. Nothing else gives out
+// a saved layout.
 pub fn State.show_scene(self, viewer: Viewer, id: Str) -> SceneView? {
+  claim if result is some(view) and view.layout is not none {
+    view.layout == @layouts.row(id)
+      and @scenes.row(id) is some(saved)
+      and (viewer.role is :custodian or saved.stage is :in_review | :accepted(:practice))
+  }
+
   scene = try @scenes.get(id)
   if not viewer.knows_of(scene) { return none }
   layout = if viewer.sees_layout(scene) { @layouts.get(id) } else { none }
-  SceneView { ..summary(id, scene), layout }
+  SceneView { ..@summary(viewer, id, scene), layout }
+}
+
+// Never called, only proved: putting a scene in the test collection makes no difference to what a
+// designer or a reviewer is shown of any scene, be it that one, a copy of it or another.
+pub fn keeps_secret(
+  edit state: State,
+  tx: Tx,
+  secret_id: Str,
+  viewer: Viewer,
+  asked_id: Str,
+) -> Bool fails nothing {
+  claim result
+
+  if viewer.role is :custodian { return true }
+  before = state.show_scene(viewer, asked_id)
+  _ = state.accept(tx, secret_id, :test) catch _ {}
+  state.show_scene(viewer, asked_id) == before
 }

@@ -16,7 +16,8 @@ pub fn State.submit(edit self, tx: Tx, id: Str, inspection: Inspection) -> Scene
       }
   }
 
-  @viewer(tx.user_id).must_be(:designer)
+  viewer = @viewer(tx.user_id)
+  viewer.must_be(:designer)
   Design { title, kind, layout, deliberately_unreachable } = inspection.design
   scene = Scene {
     title,
@@ -30,21 +31,58 @@ pub fn State.submit(edit self, tx: Tx, id: Str, inspection: Inspection) -> Scene
 
   @scenes.insert(id, scene)
   @layouts.insert(id, layout)
-  summary(id, scene)
+  @summary(viewer, id, scene)
 }
 
 // Approves the scene as realistic, unless the reviewer found a flaw.
 pub fn State.review(edit self, tx: Tx, id: Str, flaw: Flaw?) -> SceneView {
-  @viewer(tx.user_id).must_be(:reviewer)
+  viewer = @viewer(tx.user_id)
+  viewer.must_be(:reviewer)
   var scene = error.found(@scenes.get(id))
   if scene.stage is not :in_review {
     fail error.conflict("The scene isn't waiting for a review.", code: "wrong_stage")
   }
 
-  must_be_new_to(scene, tx.user_id)
+  viewer.must_be_new_to(scene)
 
   scene.stage = if flaw is some(found) { :rejected(found) } else { :approved }
   scene.reviewer = tx.user_id
   @scenes.put(id, scene)
-  summary(id, scene)
+  @summary(viewer, id, scene)
+}
+
+pub fn State.accept(edit self, tx: Tx, id: Str, collection: Collection) -> SceneView {
+  viewer = @viewer(tx.user_id)
+  var scene = @scene_to_place(viewer, id)
+  match @rooms.get(scene.fingerprint) {
+    none => @rooms.insert(scene.fingerprint, KnownRoom { collection, first_scene: id })
+    some(known) => if known.collection != collection {
+      fail error.conflict("A copy of this room is in the other collection.", code: "crosses_divide")
+    }
+  }
+
+  scene.stage = :accepted(collection)
+  scene.custodian = tx.user_id
+  @scenes.put(id, scene)
+  @summary(viewer, id, scene)
+}
+
+pub fn State.decline(edit self, tx: Tx, id: Str) -> SceneView {
+  viewer = @viewer(tx.user_id)
+  var scene = @scene_to_place(viewer, id)
+  scene.stage = :declined
+  scene.custodian = tx.user_id
+  @scenes.put(id, scene)
+  @summary(viewer, id, scene)
+}
+
+fn State.scene_to_place(self, viewer: Viewer, id: Str) -> Scene {
+  viewer.must_be(:custodian)
+  scene = error.found(@scenes.get(id))
+  if scene.stage is not :approved {
+    fail error.conflict("The scene isn't waiting for a custodian.", code: "wrong_stage")
+  }
+
+  viewer.must_be_new_to(scene)
+  scene
 }

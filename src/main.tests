@@ -1,5 +1,6 @@
 // These tests run the real server on a simulated network, disk and clock.
 import json
+import tasks
 import server/scenarios { Reply, TestClient, anonymous, as_user, kill, start }
 import ./floor { Cell, Grid }
 import ./inspection { Design, Layout }
@@ -189,5 +190,119 @@ test "a designer who becomes a reviewer can't review their own scene" with scena
     path = team.submitted(design(galley))
     _ = appoint(team.admin, "dee", "reviewer")
     expect approve(team.designer, path).text_at("error") == "own_work"
+  })
+}
+
+fn Team.approved(self, wanted: Design) -> Text {
+  path = @submitted(wanted)
+  expect approve(@reviewer, path).status() == 200
+  path
+}
+
+fn accept(custodian: TestClient, path: Str, collection: Str) -> Reply {
+  custodian.post("{path}/accept", json.object().put("collection", collection).finish())
+}
+
+fn Team.accepted(self, wanted: Design, collection: Str) -> Text {
+  path = @approved(wanted)
+  expect accept(@custodian, path, collection).text_at("collection") == collection
+  path
+}
+
+const rotated_galley: Grid = ["...", "..T", "..T", "C..", "..."]
+const mirrored_galley: Grid = ["..TT.", ".....", ".C..."]
+const study: Grid = ["..D", "..."]
+
+test "a copy of a room can only join the collection that the room is in" with scenarios {
+  (home, other) = each(("practice", "test"), ("test", "practice"))
+  with_server(() => {
+    team = Team()
+    original = team.accepted(design(galley), home)
+    kill()
+    start([])
+    for grid in [galley, rotated_galley, mirrored_galley] {
+      path = team.approved(design(grid, :office))
+      expect original.ends_with(team.custodian.get(path).text_at("copy_of.id"))
+      expect accept(team.custodian, path, other).text_at("error") == "crosses_divide"
+      expect accept(team.custodian, path, home).text_at("status") == "accepted"
+    }
+
+    _ = team.accepted(design(study), other)
+  })
+}
+
+test "when two custodians send copies to opposite sides at once, only one succeeds" with scenarios {
+  with_server(() => {
+    team = Team()
+    custodians = [team.custodian, hire(team.admin, "cal", "custodian")]
+    paths = [team.approved(design(galley)), team.approved(design(mirrored_galley))]
+    statuses = simulate(only: [], () => {
+      tasks.map_index(2, i => accept(custodians[i], paths[i], ["practice", "test"][i]).status())
+    })
+
+    expect statuses.has(200) and statuses.has(409)
+  })
+}
+
+test "only a custodian who is new to a scene places it, once, after its review" with scenarios {
+  with_server(() => {
+    team = Team()
+    expect accept(team.custodian, team.submitted(design(study)), "test").status() == 409
+
+    path = team.approved(design(galley))
+    for person in [team.designer, team.reviewer] {
+      expect accept(person, path, "test").text_at("error") == "wrong_role"
+      expect person.post("{path}/decline", "").text_at("error") == "wrong_role"
+      _ = appoint(team.admin, person.name, "custodian")
+      expect accept(person, path, "test").text_at("error") == "own_work"
+    }
+
+    expect accept(team.custodian, path, "test").status() == 200
+    expect accept(team.custodian, path, "practice").text_at("error") == "wrong_stage"
+    expect team.custodian.post("{path}/decline", "").text_at("error") == "wrong_stage"
+  })
+}
+
+test "every role sees a practice room, and is told of a copy of one" with scenarios {
+  with_server(() => {
+    team = Team()
+    path = team.accepted(design(galley), "practice")
+    dan = hire(team.admin, "dan", "designer")
+    for person in [dan, team.reviewer] {
+      expect person.get(path).json_at("layout.grid") == json.encode(galley)
+    }
+
+    expect not dan.get(path).contains("copy_of")
+    expect path.ends_with(submit(dan, design(rotated_galley)).text_at("copy_of.id"))
+  })
+}
+
+test "only a current custodian sees a test room" with scenarios {
+  with_server(() => {
+    team = Team()
+    path = team.accepted(design(galley), "test")
+    expect team.custodian.get(path).json_at("layout.grid") == json.encode(galley)
+
+    _ = appoint(team.admin, "cy", "reviewer")
+    for person in [team.designer, team.reviewer, team.custodian] {
+      shown = person.get(path)
+      expect shown.text_at("status") == "approved"
+      expect not shown.contains("layout") and not shown.contains("collection")
+    }
+  })
+}
+
+test "a copy of a test room is declined in the same words as any other scene" with scenarios {
+  with_server(() => {
+    team = Team()
+    _ = team.accepted(design(galley), "test")
+    for grid in [mirrored_galley, study] {
+      path = team.approved(design(grid))
+      expect team.custodian.post("{path}/decline", "").text_at("status") == "declined"
+      shown = team.designer.get(path)
+      expect shown.json_at("notice")
+        == `{"reason":"not_selected","message":"The scene wasn't selected."}`
+      expect not shown.contains("layout") and not shown.contains("copy_of")
+    }
   })
 }

@@ -21,7 +21,19 @@ pub table Flaw          | message: Str {
   wrong_kind            | "The room doesn't look like the kind that it was said to be."
 }
 
-pub type Stage = returned(Fault) | in_review | rejected(Flaw) | approved
+pub type Collection = practice | test
+
+pub type Stage =
+  | returned(Fault)
+  | in_review
+  | rejected(Flaw)
+  | approved
+  | declined
+  | accepted(Collection)
+
+pub fn Stage.collection(self) -> Collection? {
+  if self is :accepted(collection) { collection } else { none }
+}
 
 pub data Scene {
   title: Title,
@@ -32,6 +44,7 @@ pub data Scene {
   stage: Stage,
   designer: Text,
   reviewer: Text? = none,
+  custodian: Text? = none,
 }
 
 // Why a scene was turned down. Notices have fixed words, so that neither the service nor a person
@@ -42,11 +55,13 @@ pub fn Stage.notice(self) -> Notice? {
   match self {
     :returned(fault) => Notice { reason: fault.name, message: fault.message }
     :rejected(flaw) => Notice { reason: flaw.name, message: flaw.message }
-    :in_review | :approved => none
+    // Giving no reason hides which of these scenes were copies of a secret room.
+    :declined => Notice { reason: "not_selected", message: "The scene wasn't selected." }
+    :in_review | :approved | :accepted(_) => none
   }
 }
 
-pub type Status = returned | in_review | rejected | approved
+pub type Status = returned | in_review | rejected | approved | declined | accepted
 
 pub fn Stage.status(self) -> Status {
   match self {
@@ -54,5 +69,7 @@ pub fn Stage.status(self) -> Status {
     :in_review => :in_review
     :rejected(_) => :rejected
     :approved => :approved
+    :declined => :declined
+    :accepted(_) => :accepted
   }
 }

@@ -5,7 +5,7 @@ import json { Json }
 import server/http { Created, Reply, Request, Response, SignedIn }
 import server/verbs { Verbs }
 import ./inspection { Design, inspect }
-import ./scene { Flaw }
+import ./scene { Collection, Flaw }
 import ./state { database, SceneView }
 
 pub fn add_routes(edit router: http.Router<Text>) {
@@ -15,6 +15,8 @@ pub fn add_routes(edit router: http.Router<Text>) {
   router.read("GET /scenes/:id", show)
   router.write("POST /scenes/:id/approve", approve)
   router.write("POST /scenes/:id/reject", reject)
+  router.write("POST /scenes/:id/accept", accept)
+  router.write("POST /scenes/:id/decline", decline)
 }
 
 fn submit(caller: SignedIn<Text>, request: Request, design: Design) -> Response {
@@ -49,4 +51,16 @@ fn reject(caller: SignedIn<Text>, request: Request, id: Str, rejection: Rejectio
   database.write(request, caller, (state, tx) => {
     http.json_of(200, state.review(tx, id, flaw: rejection.reason))
   })
+}
+
+data Acceptance is Json { collection: Collection }
+
+fn accept(caller: SignedIn<Text>, request: Request, id: Str, chosen: Acceptance) -> Response {
+  database.write(request, caller, (state, tx) => {
+    http.json_of(200, state.accept(tx, id, chosen.collection))
+  })
+}
+
+fn decline(caller: SignedIn<Text>, request: Request, id: Str) -> Response {
+  database.write(request, caller, (state, tx) => http.json_of(200, state.decline(tx, id)))
 }

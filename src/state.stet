@@ -4,7 +4,7 @@ part access, admission
 import server/saved_state { Tx }
 import server/store
 import ./inspection { Layout }
-import ./scene { Scene }
+import ./scene { Collection, Scene }
 
 // A person has one role at most. Until the admin gives them one, they can't do anything.
 pub type Role = designer | reviewer | custodian
@@ -12,10 +12,14 @@ pub type Role = designer | reviewer | custodian
 // The admin's rank in server/members. The admin hands out the roles, and holds none.
 pub const admin_rank = 1
 
+// A room belongs for good to the collection that first accepted it.
+pub data KnownRoom { collection: Collection, first_scene: Text }
+
 pub type State {
   pub roles: store.Table<Text, Role> = store.Table(),  // by member id
   scenes: store.Table<Text, Scene> = store.Table(),
-  layouts: store.Table<Text, Layout> = store.Table(),  // by scene id
+  layouts: store.Table<Text, Layout> = store.Table(),   // by scene id
+  rooms: store.Table<Text, KnownRoom> = store.Table(),  // by fingerprint
 }
 
 pub State is store.Tables
@@ -27,7 +31,7 @@ pub State is saved_state.Stored {
 
   // These are proved for every route, and checked again before each change is saved.
   fn rules(before: State, after: State, edit tx: Tx) {
-    State { roles, scenes, layouts } = after
+    State { roles, scenes, layouts, rooms } = after
 
     set_by_admin =
       roles.all_changes(before.roles, (id, _, _) => tx.role >= admin_rank and id != tx.user_id)
@@ -42,6 +46,16 @@ pub State is saved_state.Stored {
     kept_layouts =
       tx.keeps_rule("a layout never changes", layouts.all_old_rows(before.layouts, _ => false))
     proved require kept_layouts
+
+    on_one_side = rooms.all_old_rows(before.rooms, _ => false)
+      and scenes.all_changes(before.scenes, (_, _, now) => {
+        scene = now else return true
+        collection = scene.stage.collection() else return true
+        rooms.get(scene.fingerprint)?.collection == collection
+      })
+
+    kept_divide = tx.keeps_rule("a room and its copies are on one side of the divide", on_one_side)
+    proved require kept_divide
   }
 }
 
@@ -61,6 +75,13 @@ fn State.allows_step(self, person: Str, was: Scene?, now: Scene?) -> Bool {
         and role == :reviewer
         and person != earlier.designer
         and scene == Scene { ..earlier, stage: scene.stage, reviewer: person }
+    }
+    :declined | :accepted(_) => {
+      earlier.stage is :approved
+        and role == :custodian
+        and person != earlier.designer
+        and earlier.reviewer != person
+        and scene == Scene { ..earlier, stage: scene.stage, custodian: person }
     }
   }
 }

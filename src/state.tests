@@ -81,3 +81,29 @@ test "a review is made once, by a reviewer who didn't design the scene, and chan
   own = holding(Scene { ..submitted, designer: "rae" })
   expect rule_against(own, "rae", Scene { ..approved, designer: "rae" }) == out_of_turn
 }
+
+fn placed_by(custodian: Str, stage: Stage) -> Scene { Scene { ..approved, stage, custodian } }
+
+test "a scene is placed once, after its review, by a custodian who is new to it" {
+  declined = placed_by("cy", :declined)
+  expect rule_against(holding(approved), "cy", declined) is none
+  expect rule_against(holding(submitted), "cy", Scene { ..declined, reviewer: none }) == out_of_turn
+  expect rule_against(holding(placed_by("cy", :accepted(:test))), "cy", declined) == out_of_turn
+  expect rule_against(holding(approved), "sam", placed_by("sam", :declined)) == out_of_turn
+
+  var before = holding(approved)
+  promoted = each("dee", "rae")
+  before.roles.put(promoted, :custodian)
+  expect rule_against(before, promoted, placed_by(promoted, :declined)) == out_of_turn
+}
+
+test "a room and its copies are on one side of the divide" {
+  rule = "a room and its copies are on one side of the divide"
+  var before = holding(approved)
+  expect rule_against(before, "cy", placed_by("cy", :accepted(:test))) == rule
+
+  before.rooms.put("galley", KnownRoom { collection: :test, first_scene: "earlier" })
+  expect rule_against(before, "cy", placed_by("cy", :accepted(:test))) is none
+  expect rule_against(before, "cy", placed_by("cy", :accepted(:practice))) == rule
+  expect broken_rule(before, "cy", state => state.rooms.remove("galley")) == rule
+}
