@@ -12,7 +12,7 @@ pub fn fingerprint(floor: Floor) -> Text {
 }
 
 // Every rotation and reflection is a series of these two.
-pub spec fn is_quarter_turn(original: Floor, other: Floor) -> Bool {
+spec fn is_quarter_turn(original: Floor, other: Floor) -> Bool {
   other.height == original.width
     and other.width == original.height
     and every row in 0..other.height {
@@ -22,7 +22,7 @@ pub spec fn is_quarter_turn(original: Floor, other: Floor) -> Bool {
     }
 }
 
-pub spec fn is_mirror_image(original: Floor, other: Floor) -> Bool {
+spec fn is_mirror_image(original: Floor, other: Floor) -> Bool {
   other.height == original.height
     and other.width == original.width
     and every row in 0..other.height {
@@ -32,7 +32,29 @@ pub spec fn is_mirror_image(original: Floor, other: Floor) -> Bool {
     }
 }
 
-pub proof fn rotated_copy_is_recognized(original: Floor, other: Floor) {
+// `steps` leads from the original to the other floor, by quarter turns and mirrorings.
+pub spec fn is_copy(original: Floor, other: Floor, steps: [Floor]) -> Bool {
+  steps.size > 0
+    and identical(steps[0], original)
+    and identical(steps[steps.size - 1], other)
+    and every i in 1..steps.size {
+      is_quarter_turn(steps[i - 1], steps[i]) or is_mirror_image(steps[i - 1], steps[i])
+    }
+}
+
+pub proof fn copy_is_recognized(original: Floor, other: Floor, steps: [Floor]) {
+  require every step in steps { fingerprint(step) returns _ }
+  claim if is_copy(original, other, steps) { fingerprint(other) == fingerprint(original) }
+
+  if steps.size > 1 {
+    previous = steps[steps.size - 2]
+    copy_is_recognized(original, previous, steps[..steps.size - 1])
+    if is_quarter_turn(previous, other) { rotated_copy_is_recognized(previous, other) }
+    if is_mirror_image(previous, other) { mirrored_copy_is_recognized(previous, other) }
+  }
+}
+
+proof fn rotated_copy_is_recognized(original: Floor, other: Floor) {
   require is_quarter_turn(original, other)
   claim fingerprint(other) == fingerprint(original)
 
@@ -43,7 +65,7 @@ pub proof fn rotated_copy_is_recognized(original: Floor, other: Floor) {
   }
 }
 
-pub proof fn mirrored_copy_is_recognized(original: Floor, other: Floor) {
+proof fn mirrored_copy_is_recognized(original: Floor, other: Floor) {
   require is_mirror_image(original, other)
   claim fingerprint(other) == fingerprint(original)
 

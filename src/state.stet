@@ -1,5 +1,5 @@
 // The stored data, and the rules that every change to it follows.
-part access, admission
+part access, admission, divide
 
 import server/saved_state { Tx }
 import server/store
@@ -56,6 +56,10 @@ pub State is saved_state.Stored {
 
     kept_divide = tx.keeps_rule("a room and its copies are on one side of the divide", on_one_side)
     proved require kept_divide
+
+    if not tx.skips_proof {
+      proved require if before.is_valid() { after.is_valid() }
+    }
   }
 }
 
