@@ -50,8 +50,23 @@ pub data SceneView is Json {
 // The first scene that was accepted with the same room.
 pub data Original { id: Text, collection: Collection }
 
-pub fn Viewer.sees(self, collection: Collection) -> Bool {
+fn Viewer.sees(self, collection: Collection) -> Bool {
   collection is :practice or @role is :custodian
+}
+
+fn Viewer.must_see(self, collection: Collection) {
+  claim succeeds == (collection is :practice or @role is :custodian)
+
+  if not @sees(collection) { fail wrong_role() }
+}
+
+// The status of the scenes that are waiting for someone in the viewer's role.
+fn Viewer.judges(self) -> Status {
+  match @role {
+    :designer => fail wrong_role()
+    :reviewer => :in_review
+    :custodian => :approved
+  }
 }
 
 fn Viewer.knows_of(self, scene: Scene) -> Bool {

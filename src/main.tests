@@ -1,7 +1,7 @@
 // These tests run the real server on a simulated network, disk and clock.
 import json
 import tasks
-import server/scenarios { Reply, TestClient, anonymous, as_user, kill, start }
+import server/scenarios { Reply, TestClient, anonymous, as_user, kill, start, wait }
 import ./floor { Cell, Grid }
 import ./inspection { Design, Layout }
 import ./scene { Kind }
@@ -303,6 +303,47 @@ test "a copy of a test room is declined in the same words as any other scene" wi
       expect shown.json_at("notice")
         == `{"reason":"not_selected","message":"The scene wasn't selected."}`
       expect not shown.contains("layout") and not shown.contains("copy_of")
+    }
+  })
+}
+
+// The paths of the scenes on a page.
+fn listed(page: Reply) -> List<Text> {
+  List.filled_by(page.int_at("scenes.size"), i => "/scenes/{page.text_at("scenes.{i}.id")}")
+}
+
+test "designers list their own scenes in pages, oldest first" with scenarios {
+  with_server(() => {
+    team = Team()
+    _ = submit(hire(team.admin, "dan", "designer"), design(galley))
+    var paths = List<Text>()
+    for grid in [galley, walled, study] {
+      paths.push(team.submitted(design(grid)))
+      wait(1s)
+    }
+
+    first = team.designer.get("/scenes?limit=2")
+    second = team.designer.get("/scenes?limit=2&from={first.text_at("next")}")
+    expect listed(first) == paths[..2] and listed(second) == paths[2..]
+    expect not second.contains("next") and not first.contains("layout")
+  })
+}
+
+test "queues and collections list just their own scenes, to those who may see them" with scenarios {
+  with_server(() => {
+    team = Team()
+    _ = team.submitted(design(walled))
+    (in_review, approved) = (team.submitted(design(galley)), team.approved(design(galley)))
+    (secret, open) =
+      (team.accepted(design(galley), "test"), team.accepted(design(study), "practice"))
+
+    expect listed(team.reviewer.get("/queue")) == [in_review]
+    expect listed(team.custodian.get("/queue")) == [approved]
+    expect team.designer.get("/queue").status() == 403
+    expect listed(team.custodian.get("/collections/test")) == [secret]
+    for person in [team.designer, team.reviewer] {
+      expect listed(person.get("/collections/practice")) == [open]
+      expect person.get("/collections/test").status() == 403
     }
   })
 }

@@ -22,6 +22,7 @@ pub table Flaw          | message: Str {
 }
 
 pub type Collection = practice | test
+pub Collection is Json
 
 pub type Stage =
   | returned(Fault)

@@ -6,13 +6,16 @@ import server/http { Created, Reply, Request, Response, SignedIn }
 import server/verbs { Verbs }
 import ./inspection { Design, inspect }
 import ./scene { Collection, Flaw }
-import ./state { database, SceneView }
+import ./state { database, Paging, ScenePage, SceneView }
 
 pub fn add_routes(edit router: http.Router<Text>) {
   // The largest grid alone takes 64 KiB.
   // allow(mass-assignment): the designer chooses all of a Layout.
   router.with(http.Options { max_body: 128 << 10 }, group => group.write("POST /scenes", submit))
   router.read("GET /scenes/:id", show)
+  router.read("GET /scenes", list_own)
+  router.read("GET /queue", list_queue)
+  router.read("GET /collections/:collection", list_collection)
   router.write("POST /scenes/:id/approve", approve)
   router.write("POST /scenes/:id/reject", reject)
   router.write("POST /scenes/:id/accept", accept)
@@ -35,6 +38,23 @@ fn submit(caller: SignedIn<Text>, request: Request, design: Design) -> Response 
 
 fn show(caller: SignedIn<Text>, request: Request, id: Str) -> SceneView {
   database.read(request, state => error.found(state.show_scene(state.viewer(caller.id), id)))
+}
+
+fn list_own(caller: SignedIn<Text>, request: Request, paging: Paging) -> ScenePage {
+  database.read(request, state => state.own_scenes(state.viewer(caller.id), paging))
+}
+
+fn list_queue(caller: SignedIn<Text>, request: Request, paging: Paging) -> ScenePage {
+  database.read(request, state => state.queue(state.viewer(caller.id), paging))
+}
+
+fn list_collection(
+  caller: SignedIn<Text>,
+  request: Request,
+  collection: Collection,
+  paging: Paging,
+) -> ScenePage {
+  database.read(request, state => state.collection(state.viewer(caller.id), collection, paging))
 }
 
 fn approve(caller: SignedIn<Text>, request: Request, id: Str) -> Response {

@@ -1,5 +1,5 @@
 // The stored data, and the rules that every change to it follows.
-part access, admission, divide
+part access, admission, divide, listings
 
 import server/saved_state { Tx }
 import server/store
@@ -12,12 +12,28 @@ pub type Role = designer | reviewer | custodian
 // The admin's rank in server/members. The admin hands out the roles, and holds none.
 pub const admin_rank = 1
 
+pub data SceneIndexes {
+  designer: store.Index<(Text, Moment)>,
+  status: store.Index<(Text, Moment)>,
+  collection: store.Index<(Text, Moment)>,
+}
+
+pub SceneIndexes is store.Indexes<Text, Scene> {
+  fn add_keys(edit self, _id: Text, scene: Scene) {
+    @designer.add((scene.designer, scene.submitted_at))
+    @status.add((scene.stage.status().name, scene.submitted_at))
+    if scene.stage is :accepted(collection) {
+      @collection.add((collection.name, scene.submitted_at))
+    }
+  }
+}
+
 // A room belongs for good to the collection that first accepted it.
 pub data KnownRoom { collection: Collection, first_scene: Text }
 
 pub type State {
   pub roles: store.Table<Text, Role> = store.Table(),  // by member id
-  scenes: store.Table<Text, Scene> = store.Table(),
+  scenes: store.Table<Text, Scene, store.InMemory, SceneIndexes> = store.Table(),
   layouts: store.Table<Text, Layout> = store.Table(),   // by scene id
   rooms: store.Table<Text, KnownRoom> = store.Table(),  // by fingerprint
 }
