@@ -78,7 +78,7 @@ fn Viewer.knows_of(self, scene: Scene) -> Bool {
 fn Viewer.sees_layout(self, scene: Scene) -> Bool {
   match scene.stage {
     :in_review => true
-    :accepted(collection) => @sees(collection)
+    :accepted(collection, _) => @sees(collection)
     :returned(_) | :rejected(_) | :approved | :declined => @role is :custodian
   }
 }
@@ -117,7 +117,7 @@ pub fn State.show_scene(self, viewer: Viewer, id: Str) -> SceneView? {
   claim if result is some(view) and view.layout is not none {
     view.layout == @layouts.row(id)
       and @scenes.row(id) is some(saved)
-      and (viewer.role is :custodian or saved.stage is :in_review | :accepted(:practice))
+      and (viewer.role is :custodian or saved.stage is :in_review | :accepted(:practice, _))
   }
 
   scene = try @scenes.get(id)

@@ -61,7 +61,7 @@ pub fn State.accept(edit self, tx: Tx, id: Str, collection: Collection) -> Scene
     }
   }
 
-  scene.stage = :accepted(collection)
+  scene.stage = :accepted(collection, @next_release())
   scene.custodian = tx.user_id
   @scenes.put(id, scene)
   @summary(viewer, id, scene)

@@ -8,7 +8,7 @@ import ./floor { Floor }
 // Each accepted scene is on its room's side.
 spec fn State.is_valid(self) -> Bool {
   every id: Text {
-    if @scenes.row(id) is some(scene) and scene.stage is :accepted(collection) {
+    if @scenes.row(id) is some(scene) and scene.stage is :accepted(collection, _) {
       @rooms.row(scene.fingerprint)?.collection == collection
     }
   }
@@ -21,7 +21,7 @@ pub proof fn new_state_is_valid() { claim State {}.is_valid() }
 spec fn State.has_room(self, collection: Collection, floor: Floor) -> Bool {
   any id: Text {
     @scenes.row(id) is some(scene)
-      and scene.stage is :accepted(side)
+      and scene.stage is :accepted(side, _)
       and side == collection
       and scene.fingerprint == fingerprint(floor)
   }

@@ -1,4 +1,4 @@
-// Lists of scenes, a page at a time and oldest first. Each walks an index of just the scenes that
+// Lists of scenes, a page at a time. Each walks an index of just the scenes that
 // the viewer may know of, so a page's size and cursor say nothing about the others.
 part of state
 
@@ -19,6 +19,19 @@ pub fn State.queue(self, viewer: Viewer, paging: Paging) -> ScenePage {
 pub fn State.collection(self, viewer: Viewer, collection: Collection, paging: Paging) -> ScenePage {
   viewer.must_see(collection)
   @page(viewer, @scenes.all_by(it => it.collection).under(collection.name), paging)
+}
+
+pub fn State.released(
+  self,
+  viewer: Viewer,
+  number: Int,
+  collection: Collection,
+  paging: Paging,
+) -> ScenePage {
+  viewer.must_see(collection)
+  if not @releases.has(number) { fail error.not_found() }
+  accepted = @scenes.all_by(it => it.collection).under(collection.name)
+  @page(viewer, accepted.through((collection.name, number)), paging)
 }
 
 fn State.page<Key: store.SavedKey>(

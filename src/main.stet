@@ -9,6 +9,7 @@ import server/members
 import server/saved_state
 import ./accounts
 import ./people
+import ./release_routes
 import ./scene_routes
 import ./state { admin_rank, database }
 
@@ -16,6 +17,7 @@ fn add_routes(edit router: http.Router<Text>) {
   accounts.add_routes(edit router)
   people.add_routes(edit router)
   scene_routes.add_routes(edit router)
+  release_routes.add_routes(edit router)
   router.health("/healthz", () => true)
 }
 

@@ -30,10 +30,10 @@ pub type Stage =
   | rejected(Flaw)
   | approved
   | declined
-  | accepted(Collection)
+  | accepted(collection: Collection, first_release: Int)
 
 pub fn Stage.collection(self) -> Collection? {
-  if self is :accepted(collection) { collection } else { none }
+  if self is :accepted(collection, _) { collection } else { none }
 }
 
 pub data Scene {
@@ -58,7 +58,7 @@ pub fn Stage.notice(self) -> Notice? {
     :rejected(flaw) => Notice { reason: flaw.name, message: flaw.message }
     // Giving no reason hides which of these scenes were copies of a secret room.
     :declined => Notice { reason: "not_selected", message: "The scene wasn't selected." }
-    :in_review | :approved | :accepted(_) => none
+    :in_review | :approved | :accepted(_, _) => none
   }
 }
 
@@ -71,6 +71,6 @@ pub fn Stage.status(self) -> Status {
     :rejected(_) => :rejected
     :approved => :approved
     :declined => :declined
-    :accepted(_) => :accepted
+    :accepted(_, _) => :accepted
   }
 }

@@ -1,5 +1,5 @@
 // The stored data, and the rules that every change to it follows.
-part access, admission, divide, listings
+part access, admission, divide, listings, releases
 
 import server/saved_state { Tx }
 import server/store
@@ -15,15 +15,15 @@ pub const admin_rank = 1
 pub data SceneIndexes {
   designer: store.Index<(Text, Moment)>,
   status: store.Index<(Text, Moment)>,
-  collection: store.Index<(Text, Moment)>,
+  collection: store.Index<(Text, Int, Moment)>,
 }
 
 pub SceneIndexes is store.Indexes<Text, Scene> {
   fn add_keys(edit self, _id: Text, scene: Scene) {
     @designer.add((scene.designer, scene.submitted_at))
     @status.add((scene.stage.status().name, scene.submitted_at))
-    if scene.stage is :accepted(collection) {
-      @collection.add((collection.name, scene.submitted_at))
+    if scene.stage is :accepted(collection, first_release) {
+      @collection.add((collection.name, first_release, scene.submitted_at))
     }
   }
 }
@@ -36,6 +36,7 @@ pub type State {
   scenes: store.Table<Text, Scene, store.InMemory, SceneIndexes> = store.Table(),
   layouts: store.Table<Text, Layout> = store.Table(),   // by scene id
   rooms: store.Table<Text, KnownRoom> = store.Table(),  // by fingerprint
+  releases: store.Table<Int, Release> = store.Table(),  // by number
 }
 
 pub State is store.Tables
@@ -47,7 +48,7 @@ pub State is saved_state.Stored {
 
   // These are proved for every route, and checked again before each change is saved.
   fn rules(before: State, after: State, edit tx: Tx) {
-    State { roles, scenes, layouts, rooms } = after
+    State { roles, scenes, layouts, rooms, releases } = after
 
     set_by_admin =
       roles.all_changes(before.roles, (id, _, _) => tx.role >= admin_rank and id != tx.user_id)
@@ -73,6 +74,23 @@ pub State is saved_state.Stored {
     kept_divide = tx.keeps_rule("a room and its copies are on one side of the divide", on_one_side)
     proved require kept_divide
 
+    numbered = releases.all_changes(before.releases, (number, was, _) => {
+      was is none
+        and number == before.releases.size() + 1
+        and before.roles.get(tx.user_id) == :custodian
+    })
+
+    kept_numbers = tx.keeps_rule("a custodian adds each release, with the next number", numbered)
+    proved require kept_numbers
+
+    joins_next = scenes.all_changes(before.scenes, (_, _, now) => {
+      some(:accepted(_, first_release)) = now?.stage else return true
+      first_release == before.releases.size() + 1
+    })
+
+    kept_releases = tx.keeps_rule("an accepted scene joins the next release", joins_next)
+    proved require kept_releases
+
     if not tx.skips_proof {
       proved require if before.is_valid() { after.is_valid() }
     }
@@ -96,7 +114,7 @@ fn State.allows_step(self, person: Str, was: Scene?, now: Scene?) -> Bool {
         and person != earlier.designer
         and scene == Scene { ..earlier, stage: scene.stage, reviewer: person }
     }
-    :declined | :accepted(_) => {
+    :declined | :accepted(_, _) => {
       earlier.stage is :approved
         and role == :custodian
         and person != earlier.designer

@@ -88,7 +88,7 @@ test "a scene is placed once, after its review, by a custodian who is new to it"
   declined = placed_by("cy", :declined)
   expect rule_against(holding(approved), "cy", declined) is none
   expect rule_against(holding(submitted), "cy", Scene { ..declined, reviewer: none }) == out_of_turn
-  expect rule_against(holding(placed_by("cy", :accepted(:test))), "cy", declined) == out_of_turn
+  expect rule_against(holding(placed_by("cy", :accepted(:test, 1))), "cy", declined) == out_of_turn
   expect rule_against(holding(approved), "sam", placed_by("sam", :declined)) == out_of_turn
 
   var before = holding(approved)
@@ -100,10 +100,36 @@ test "a scene is placed once, after its review, by a custodian who is new to it"
 test "a room and its copies are on one side of the divide" {
   rule = "a room and its copies are on one side of the divide"
   var before = holding(approved)
-  expect rule_against(before, "cy", placed_by("cy", :accepted(:test))) == rule
+  expect rule_against(before, "cy", placed_by("cy", :accepted(:test, 1))) == rule
 
   before.rooms.put("galley", KnownRoom { collection: :test, first_scene: "earlier" })
-  expect rule_against(before, "cy", placed_by("cy", :accepted(:test))) is none
-  expect rule_against(before, "cy", placed_by("cy", :accepted(:practice))) == rule
+  expect rule_against(before, "cy", placed_by("cy", :accepted(:test, 1))) is none
+  expect rule_against(before, "cy", placed_by("cy", :accepted(:practice, 1))) == rule
   expect broken_rule(before, "cy", state => state.rooms.remove("galley")) == rule
+}
+
+const release = Release {
+  published_at: Moment.epoch(),
+  custodian: "cy",
+  practice: Coverage.of([]),
+  test: Coverage.of([]),
+}
+
+test "a custodian adds each release, with the next number" {
+  rule = "a custodian adds each release, with the next number"
+  var before = staffed()
+  before.releases.put(1, release)
+  expect broken_rule(before, "cy", state => state.releases.put(2, release)) is none
+  expect broken_rule(before, "rae", state => state.releases.put(2, release)) == rule
+  expect broken_rule(before, "cy", state => state.releases.put(3, release)) == rule
+  expect broken_rule(before, "cy", state => state.releases.remove(1)) == rule
+}
+
+test "an accepted scene joins the next release" {
+  var before = holding(approved)
+  before.releases.put(1, release)
+  before.rooms.put("galley", KnownRoom { collection: :test, first_scene: "earlier" })
+  expect rule_against(before, "cy", placed_by("cy", :accepted(:test, 2))) is none
+  expect rule_against(before, "cy", placed_by("cy", :accepted(:test, each(1, 3))))
+    == "an accepted scene joins the next release"
 }
