@@ -414,3 +414,24 @@ test "whatever fails, releases keep their numbers, with no gap and no repeat" wi
     }
   })
 }
+
+test "a dismissed custodian sees nothing more, even by repeating a request" with scenarios {
+  with_server(() => {
+    team = Team()
+    path = team.accepted(design(galley), "test")
+    expect publish_once(team.custodian, 0).contains("missing_kinds")
+    expect team.reviewer.delete("/people/cy/role").status() == 403
+    expect team.admin.delete("/people/cy/role").status() == 204
+    expect team.custodian.get(path).text_at("error") == "no_role"
+    expect publish_once(team.custodian, 0).text_at("error") == "already_done"
+  })
+}
+
+test "the admin lists people with their roles" with scenarios {
+  with_server(() => {
+    admin = log_in("root")
+    expect hire(admin, "dee", "designer").get("/people").status() == 403
+    expect admin.get("/people").json_at("people")
+      == `[{"name":"root","role":null},{"name":"dee","role":"designer"}]`
+  })
+}

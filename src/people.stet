@@ -2,27 +2,56 @@
 import error
 import json { Json }
 import server/http { Request, Response, Staff }
+import server/members { Member }
+import server/saved_state { Tx }
 import server/verbs { Verbs }
-import ./state { admin_rank, database, Role }
+import ./state { admin_rank, database, Paging, Role }
 
 pub fn add_routes(edit router: http.Router<Text>) {
+  router.read("GET /people", list)
   router.write("PUT /people/:name/role", appoint)
+  router.write("DELETE /people/:name/role", dismiss)
 }
 
 data Person { name: Text, role: Role? }
 Person is Json { writes_null = true }
 
+data PeoplePage is Json { people: List<Person>, next: Text? }
+
+fn list(_: Staff<Text>, request: Request, paging: Paging) -> PeoplePage {
+  page = database.members().list(paging.from, paging.limit)
+  people = database.read(request, state => {
+    page.items.map(member => Person { name: member.name, role: state.roles.get(member.id) })
+  })
+
+  PeoplePage { people, next: page.next }
+}
+
 data Appointment is Json { role: Role }
 
 fn appoint(admin: Staff<Text>, request: Request, name: Str, wanted: Appointment) -> Response {
   database.write(request, admin, (state, tx) => {
-    member = error.found(tx.members.by_name(name))
-    if member.id == tx.user_id or member.role >= admin_rank {
-      fail error.conflict("An admin can't hold a role.", code: "is_admin")
-    }
-
+    member = find_non_admin(tx, name)
     state.roles.put(member.id, wanted.role)
     tx.withhold_stored_responses(member.id)
     http.json_of(200, Person { name: member.name, role: wanted.role })
   })
+}
+
+fn dismiss(admin: Staff<Text>, request: Request, name: Str) -> Response {
+  database.write(request, admin, (state, tx) => {
+    member = find_non_admin(tx, name)
+    state.roles.remove(member.id)
+    tx.withhold_stored_responses(member.id)
+    http.empty(204)
+  })
+}
+
+fn find_non_admin(tx: Tx, name: Str) -> Member {
+  member = error.found(tx.members.by_name(name))
+  if member.id == tx.user_id or member.role >= admin_rank {
+    fail error.conflict("An admin can't hold a role.", code: "is_admin")
+  }
+
+  member
 }
