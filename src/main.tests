@@ -1,7 +1,10 @@
 // These tests run the real server on a simulated network, disk and clock.
 import json
 import tasks
+import server/access_test { Customer }
+import server/request_search
 import server/scenarios { Reply, TestClient, anonymous, as_user, kill, start, wait }
+import server/two_worlds
 import ./floor { Cell, Grid }
 import ./inspection { Design, Layout }
 import ./scene { Kind }
@@ -434,4 +437,74 @@ test "the admin lists people with their roles" with scenarios {
     expect admin.get("/people").json_at("people")
       == `[{"name":"root","role":null},{"name":"dee","role":"designer"}]`
   })
+}
+
+fn try_to_judge(outsider: TestClient, path: Str) {
+  _ = outsider.post("{path}/reject", `{"reason":"wrong_kind"}`)
+  _ = outsider.post("{path}/decline", "")
+}
+
+// Each of the next two runs in two worlds. The outsiders then try every route, and the test fails
+// if they're sent anything different.
+test "no route tells an outsider that a scene joined the test collection" with scenarios {
+  set_time_limit(5m)
+  two_worlds.run(with_server, worlds => {
+    team = Team()
+    _ = team.accepted(design(study), "practice")
+    path = team.approved(design(galley))
+    _ = worlds.secretly(
+      owner: team.custodian,
+      outsiders: [team.designer, team.reviewer, anonymous()],
+      () => accept(team.custodian, path, "test"),
+    )
+    for outsider in [team.designer, team.reviewer, anonymous()] { try_to_judge(outsider, path) }
+    _ = team.submitted(design(mirrored_galley))
+    _ = team.publish()
+  })
+}
+
+test "a designer can't find out whether a guess at a secret room was right" with scenarios {
+  set_time_limit(5m)
+  two_worlds.run(with_server, worlds => {
+    team = Team()
+    prober = Team { ..team, designer: hire(team.admin, "dan", "designer") }
+    (guessed, other) = (team.approved(design(galley)), team.approved(design(study)))
+    _ = worlds.secretly_either(
+      owner: team.custodian,
+      outsiders: [prober.designer, team.reviewer],
+      () => accept(team.custodian, guessed, "test"),
+      () => accept(team.custodian, other, "test"),
+    )
+    for outsider in [prober.designer, team.reviewer] { try_to_judge(outsider, guessed) }
+    guess = prober.approved(design(rotated_galley))
+    _ = team.custodian.post("{guess}/decline", "")
+    expect prober.designer.get(guess).text_at("status") == "declined"
+  })
+}
+
+// Takes scenes to every stage, so that the search has each to start from.
+fn set_up_team(name: Str) -> Customer {
+  admin = log_in("root")
+  team = Team {
+    admin,
+    designer: hire(admin, "{name}-d", "designer"),
+    reviewer: hire(admin, "{name}-r", "reviewer"),
+    custodian: hire(admin, "{name}-c", "custodian"),
+  }
+
+  _ = team.submitted(design(walled))
+  _ = team.submitted(design(rotated_galley))
+  _ = team.reviewer.post("{team.submitted(design(study))}/reject", `{"reason":"wrong_kind"}`)
+  _ = team.approved(design(mirrored_galley))
+  _ = team.custodian.post("{team.approved(design(study))}/decline", "")
+  _ = team.accepted(design(galley), "test")
+  _ = team.accepted(design(study), "practice")
+  _ = team.publish()
+  Customer { people: [admin, team.custodian, team.reviewer, team.designer] }
+}
+
+test "no sequence of requests breaks a rule or gets a 500" (seed: request_search.Seed)
+    with scenarios {
+  set_time_limit(5m)
+  request_search.run(with_server, seed, set_up_team)
 }
