@@ -1,0 +1,116 @@
+// Takes the largest rooms through the built server, from submission to a release, with a kill on
+// the way.
+import exec
+import json { Json }
+import settings
+import unix
+import web
+
+const side = 256
+
+data Login is Json { name: Text, password: Text = "a long password" }
+data Joined is Json { token: Text }
+data Cell { row: Int, column: Int }
+data Layout { grid: List<Text>, start: Cell, goal: Cell, robot_width: Int }
+data Design is Json { title: Text = "A hall", kind: Text = "storeroom", layout: Layout }
+data Scene is Json { id: Text, status: Text, layout: Layout? }
+data Coverage { missing_kinds: List<Text> }
+data Release is Json { number: Int, practice: Coverage, test: Coverage }
+
+// Starts the server, and waits until it says that it's ready.
+fn start() -> exec.Child {
+  program = settings.program("PROGRAM") else panic("PROGRAM isn't set")
+  options = exec.Start {
+    output: :pipe,
+    error: :inherit,
+    env: [
+      exec.Variable { name: "ADMIN_NAME", value: "root" },
+      exec.Variable { name: "ADMIN_PASSWORD", value: "a long password" },
+    ],
+    overrides: exec.any_environment(),
+  }
+
+  :started(server) = exec.start(program, options) else panic("the server didn't start")
+  if Exec.stream(server, :output)?.next() is none { panic("the server didn't start") }
+  server
+}
+
+fn enter(path: Url, name: Str) -> web.Client {
+  url = settings.url("URL") else panic("URL isn't set")
+  var client = web.Client { site: web.site(url) }
+  token = client.post_json<Joined>(path, json.encode(Login { name })).token
+  client.auth = web.bearer_from_secret(copy token, url)
+  client
+}
+
+fn hire(admin: web.Client, role: Str) -> web.Client {
+  person = enter("/join", role)
+  body = json.object().put("role", role).finish()
+  _ = admin.request("/people/{role}/role", web.Request { method: "PUT", body: :json(body) })
+  person
+}
+
+// A room that the robot has to cross from one corner to the opposite one.
+fn hall(robot_width: Int, is_blocked: fn(Int, Int) -> Bool) -> Layout {
+  grid = List.filled_by(side, row => {
+    List.filled_by(side, column => if is_blocked(row, column) { "S" } else { "." }).join("")
+  })
+
+  far = side - robot_width
+  Layout {
+    grid,
+    start: Cell { row: 0, column: 0 },
+    goal: Cell { row: far, column: far },
+    robot_width,
+  }
+}
+
+fn main() {
+  var server = start()
+  admin = enter("/login", "root")
+  designer = hire(admin, "designer")
+  reviewer = hire(admin, "reviewer")
+  custodian = hire(admin, "custodian")
+
+  // The longest route, the most cells to visit, and the robots that take the most work to fit.
+  rooms = [
+    (
+      hall(1, (row, column) => row % 2 == 1 and column != if row % 4 == 1 { 0 } else { side - 1 }),
+      "test",
+    ),
+    (hall(1, (_, _) => false), "practice"),
+    (hall(side / 3, (_, _) => false), "practice"),
+    (hall(side, (_, _) => false), "practice"),
+  ]
+  var ids = List<Text>()
+  for (layout, collection) in rooms {
+    scene = designer.post_json<Scene>("/scenes", json.encode(Design { layout }))
+    if scene.status != "in_review" { panic("a reachable goal was returned") }
+    _ = reviewer.request("/scenes/{scene.id}/approve", web.Request { method: "POST" })
+    choice = json.object().put("collection", collection).finish()
+    ids.push(custodian.post_json<Scene>("/scenes/{scene.id}/accept", choice).id)
+  }
+
+  _ = custodian.request("/releases", web.Request { method: "POST" })
+  _ = exec.stop(server, :kill, 0s)
+  server = start()
+
+  for i, id in ids {
+    if custodian.get_json<Scene>("/scenes/{id}").layout != rooms[i].0 { panic("a room is lost") }
+  }
+
+  if designer.get_json<Scene>("/scenes/{ids[0]}").layout is not none {
+    panic("the test room leaked")
+  }
+
+  release = custodian.get_json<Release>("/releases/1")
+  if release.practice.missing_kinds.size != 7 or release.test.missing_kinds.size != 7 {
+    panic("the release's report is wrong")
+  }
+
+  // On Windows, :term is a kill.
+  stopped = exec.stop(server, :term, 10s)
+  if stopped is not :exited(0) and Process.system() is not :windows {
+    panic("the server didn't stop cleanly")
+  }
+}
