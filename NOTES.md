@@ -14,3 +14,15 @@
 3. Only a custodian is shown a secret room. No rejection notice reveals a layout.
 4. A scene is accepted only after a reviewer has approved it and a custodian has placed it, and its designer, reviewer and custodian are three different people.
 5. Releases are numbered 1, 2, 3 and so on. Each has every scene accepted before it, never changes, and reports exactly the kinds of room that it lacks.
+
+## Other rules
+- Two rooms are the same if the same cells are free, after any rotation or mirroring, leaving out wholly blocked rows and columns at the edges. The sort of furniture, the start, the goal, the robot's width and the kind make no difference.
+- A room belongs to the collection that accepts it first. That collection may take more scenes with the same room, as for another task.
+- A scene is also returned if the robot doesn't fit at the start, whatever was declared, or if its goal was declared unreachable and can be reached. A start or a goal outside the grid gets 400.
+- A scene can't be edited or deleted. A corrected one is a new submission.
+- Notices have fixed words. Reviewers and custodians can't add their own, which might describe a secret room.
+- A designer knows of their own scenes and the practice ones, and gets 404 for the rest. Reviewers and custodians know of them all.
+- Once a scene's review is over, or it's been returned, not even its designer is shown its layout, unless it joins the practice collection. It may be a draft or a copy of a secret room.
+- Designers and reviewers don't get a release's test report, since its counts could show where a room went. For the same reason, a release with nothing new is allowed.
+- A person has one role at most, and a change of role applies at once. The admin can't hold one, but is trusted: they could give one to a second account of their own.
+- Accounts can't be deleted, and designers have no quota, since the admin appoints them.

@@ -1,4 +1,14 @@
 // A service that admits simulated rooms to a robot's practice and test collections.
+//
+// What must never happen, and what stops it:
+// - A room and its copy are on opposite sides of the divide. copies.stet gives them one
+//   fingerprint, `State.rules` keeps a fingerprint on one side, and divide.stet joins the two.
+// - An undeclared unreachable goal gets in. A scene is only saved from an `Inspection`, whose
+//   claims rest on those of reach.stet.
+// - A secret room is revealed. Replies about scenes are made in access.stet, under its claims, and
+//   notices have the fixed words in scene.stet.
+// - A scene skips a step, or one person takes two of them. `State.allows_step` refuses that.
+// - A release changes, or takes the wrong number. `State.rules` refuses that.
 import cores
 import settings
 import system
