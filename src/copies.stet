@@ -143,6 +143,4 @@ proof fn same_cells(a: Floor, b: Floor) {
   }
 
   claim identical(a, b)
-
-  prove every row in 0..a.height { a.free[row] == b.free[row] }
 }

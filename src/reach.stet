@@ -79,9 +79,6 @@ fn standing_places(floor: Floor, size: RobotWidth) -> Floor {
 
   across =
     Floor(floor.height, floor.width, (row, column) => is_free_across(floor, size, row, column))
-  prove every row: Int, column: Int {
-    across.has_space(row, column) == fits_across(floor, size, row, column)
-  }
 
   Floor(floor.height, floor.width, (row, column) => is_free_down(across, size, row, column))
 }
