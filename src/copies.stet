@@ -1,10 +1,15 @@
 // Recognizing a room in its rotated and mirrored copies.
 import codec
 import sha256
-import ./floor { Floor }
+import ./floor { Floor, max_side }
 
 // Returns a text that a floor shares with all of its copies, however thick their outer walls are.
 pub fn fingerprint(floor: Floor) -> Text {
+  // With the bound on `digest`'s drawing, these show that it returns. A rule about every saved row
+  // can only call a function that does.
+  claim never panics
+  claim terminates
+
   claim any turn: Turn { result == digest(turned(floor, turn)) }
   claim every turn: Turn { not digest(turned(floor, turn)) < result }
 
@@ -43,7 +48,6 @@ pub spec fn is_copy(original: Floor, other: Floor, steps: [Floor]) -> Bool {
 }
 
 pub proof fn copy_is_recognized(original: Floor, other: Floor, steps: [Floor]) {
-  require every step in steps { fingerprint(step) returns _ }
   claim if is_copy(original, other, steps) { fingerprint(other) == fingerprint(original) }
 
   if steps.size > 1 {
@@ -107,7 +111,11 @@ fn digest(floor: Floor) -> Text {
   var drawing = List<u8>()
   if bounds(floor) is some(box) {
     for row in box.top..=box.bottom {
+      invariant drawing.size <= (row - box.top) * (max_side + 1)
+
       for column in box.left..=box.right {
+        invariant drawing.size <= (row - box.top) * (max_side + 1) + column - box.left
+
         drawing.push(if floor.is_free(row, column) { '.' } else { '#' })
       }
 

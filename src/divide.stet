@@ -5,8 +5,19 @@ part of state
 import ./copies { fingerprint, is_copy }
 import ./floor { Floor }
 
+spec fn State.is_valid(self) -> Bool { @has_true_fingerprints() and @keeps_sides() }
+
+// Each scene has a saved layout, and the fingerprint of that layout's grid.
+spec fn State.has_true_fingerprints(self) -> Bool {
+  every id: Text {
+    if @scenes.row(id) is some(scene) {
+      @layouts.row(id) is some(layout) and scene.fingerprint == fingerprint(Floor.of(layout.grid))
+    }
+  }
+}
+
 // Each accepted scene is on its room's side.
-spec fn State.is_valid(self) -> Bool {
+spec fn State.keeps_sides(self) -> Bool {
   every id: Text {
     if @scenes.row(id) is some(scene) and scene.stage is :accepted(collection, _) {
       @rooms.row(scene.fingerprint)?.collection == collection
@@ -16,20 +27,19 @@ spec fn State.is_valid(self) -> Bool {
 
 pub proof fn new_state_is_valid() { claim State {}.is_valid() }
 
-// A scene in this collection has this floor's fingerprint. `State.submit` claims that a scene is
-// saved with the fingerprint of its own grid, and the rules keep both from changing.
+// A scene in this collection was saved with a grid that has this floor.
 spec fn State.has_room(self, collection: Collection, floor: Floor) -> Bool {
   any id: Text {
     @scenes.row(id) is some(scene)
       and scene.stage is :accepted(side, _)
       and side == collection
-      and scene.fingerprint == fingerprint(floor)
+      and @layouts.row(id) is some(layout)
+      and identical(Floor.of(layout.grid), floor)
   }
 }
 
 pub proof fn copies_are_on_one_side(state: State, room: Floor, other: Floor, steps: [Floor]) {
   require state.is_valid(), is_copy(room, other, steps)
-  require every step in steps { fingerprint(step) returns _ }  // It could run out of memory.
   claim not (state.has_room(:practice, room) and state.has_room(:test, other))
   claim not (state.has_room(:test, room) and state.has_room(:practice, other))
 
