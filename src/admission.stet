@@ -5,11 +5,15 @@ import ./inspection { Design, Inspection }
 import ./scene { Flaw }
 
 pub fn State.submit(edit self, tx: Tx, id: Str, inspection: Inspection) -> SceneView {
+  // Any designer may submit any scene, and what's saved is what they sent.
+  claim succeeds == (old @roles.row(tx.user_id) == :designer)
   claim if succeeds {
     @layouts.row(id) == inspection.design.layout
       and @scenes.row(id) is some(saved)
+      and saved.kind == inspection.design.kind
+      and saved.deliberately_unreachable == inspection.design.deliberately_unreachable
       and saved.fingerprint == inspection.fingerprint
-      and if inspection.design.is_sound() {
+      and if inspection.design.layout.is_sound(saved.deliberately_unreachable) {
         saved.stage is :in_review
       } else {
         saved.stage is :returned(_)

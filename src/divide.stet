@@ -1,11 +1,9 @@
 // The proof that accepted scenes on opposite sides of the divide are never copies of each other.
-// None of this runs. `State.rules` shows that every change keeps a State valid.
+// None of this runs. Its first two facts are part of `State.is_valid`.
 part of state
 
 import ./copies { fingerprint, is_copy }
 import ./floor { Floor }
-
-spec fn State.is_valid(self) -> Bool { @has_true_fingerprints() and @keeps_sides() }
 
 // Each scene has a saved layout, and the fingerprint of that layout's grid.
 spec fn State.has_true_fingerprints(self) -> Bool {
@@ -24,8 +22,6 @@ spec fn State.keeps_sides(self) -> Bool {
     }
   }
 }
-
-pub proof fn new_state_is_valid() { claim State {}.is_valid() }
 
 // A scene in this collection was saved with a grid that has this floor.
 spec fn State.has_room(self, collection: Collection, floor: Floor) -> Bool {

@@ -20,19 +20,39 @@ pub data Design is Json {
 }
 
 // The robot fits where it starts, and can reach its goal unless the designer says that it can't.
-pub spec fn Design.is_sound(self) -> Bool {
-  Layout { grid, start, goal, robot_width } = @layout
-  fits(Floor.of(grid), robot_width, start.row, start.column)
-    and has_route(Floor.of(grid), robot_width, start, goal) != @deliberately_unreachable
+pub spec fn Layout.is_sound(self, deliberately_unreachable: Bool) -> Bool {
+  @fits_at_start() and @reaches_goal() != deliberately_unreachable
 }
 
-// Only `inspect` makes one of these, so no scene is saved without its checks.
+// What this fault's notice tells the designer is true.
+pub spec fn Layout.has_fault(self, deliberately_unreachable: Bool, fault: Fault) -> Bool {
+  match fault {
+    :start_blocked => not @fits_at_start()
+    :goal_unreachable => @fits_at_start() and not @reaches_goal() and not deliberately_unreachable
+    :goal_reachable => @fits_at_start() and @reaches_goal() and deliberately_unreachable
+  }
+}
+
+spec fn Layout.fits_at_start(self) -> Bool {
+  opaque
+  fits(Floor.of(@grid), @robot_width, @start.row, @start.column)
+}
+
+spec fn Layout.reaches_goal(self) -> Bool {
+  opaque
+  has_route(Floor.of(@grid), @robot_width, @start, @goal)
+}
+
+// Only `inspect` makes one of these.
 pub type Inspection {
   pub readonly design: Design,
   pub readonly fault: Fault?,
   pub readonly fingerprint: Text,
 }
-  claim (@fault is none) == @design.is_sound()
+  claim (@fault is none) == @design.layout.is_sound(@design.deliberately_unreachable)
+  claim if @fault is some(found) {
+    @design.layout.has_fault(@design.deliberately_unreachable, found)
+  }
   claim @fingerprint == copies.fingerprint(Floor.of(@design.layout.grid))
 
 pub fn inspect(design: Design) -> Inspection {

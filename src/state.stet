@@ -1,5 +1,5 @@
 // The stored data, and the rules that every change to it follows.
-part access, admission, divide, listings, releases
+part access, admission, divide, listings, releases, valid
 
 import server/saved_state { Tx }
 import server/store
