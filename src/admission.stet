@@ -40,6 +40,16 @@ pub fn State.submit(edit self, tx: Tx, id: Str, inspection: Inspection) -> Scene
 
 // Approves the scene as realistic, unless the reviewer found a flaw.
 pub fn State.review(edit self, tx: Tx, id: Str, flaw: Flaw?) -> SceneView {
+  claim succeeds == (old self).may_judge(tx.user_id, :reviewer, id, :in_review)
+  claim if succeeds {
+    @scenes.row(id) is some(saved)
+      and if flaw is some(found) {
+        saved.stage == :rejected(found)
+      } else {
+        saved.stage is :approved
+      }
+  }
+
   viewer = @viewer(tx.user_id)
   viewer.must_be(:reviewer)
   var scene = error.found(@scenes.get(id))
@@ -56,6 +66,13 @@ pub fn State.review(edit self, tx: Tx, id: Str, flaw: Flaw?) -> SceneView {
 }
 
 pub fn State.accept(edit self, tx: Tx, id: Str, collection: Collection) -> SceneView {
+  claim succeeds
+    == ((old self).may_judge(tx.user_id, :custodian, id, :approved)
+      and not (old self).is_across_divide(id, collection))
+  claim if succeeds {
+    @scenes.row(id) is some(saved) and saved.stage.collection() == collection
+  }
+
   viewer = @viewer(tx.user_id)
   var scene = @scene_to_place(viewer, id)
   match @rooms.get(scene.fingerprint) {
@@ -72,6 +89,9 @@ pub fn State.accept(edit self, tx: Tx, id: Str, collection: Collection) -> Scene
 }
 
 pub fn State.decline(edit self, tx: Tx, id: Str) -> SceneView {
+  claim succeeds == (old self).may_judge(tx.user_id, :custodian, id, :approved)
+  claim if succeeds { @scenes.row(id) is some(saved) and saved.stage is :declined }
+
   viewer = @viewer(tx.user_id)
   var scene = @scene_to_place(viewer, id)
   scene.stage = :declined
@@ -89,4 +109,20 @@ fn State.scene_to_place(self, viewer: Viewer, id: Str) -> Scene {
 
   viewer.must_be_new_to(scene)
   scene
+}
+
+// The person has this role, and the scene is at this stage and hasn't been through their hands.
+spec fn State.may_judge(self, person: Str, role: Role, id: Str, stage: Stage) -> Bool {
+  @roles.row(person) == role
+    and @scenes.row(id) is some(scene)
+    and scene.stage == stage
+    and scene.designer != person
+    and scene.reviewer != person
+}
+
+// The scene's room already belongs to the other collection.
+spec fn State.is_across_divide(self, id: Str, collection: Collection) -> Bool {
+  @scenes.row(id) is some(scene)
+    and @rooms.row(scene.fingerprint) is some(room)
+    and room.collection != collection
 }

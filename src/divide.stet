@@ -1,5 +1,5 @@
 // The proof that accepted scenes on opposite sides of the divide are never copies of each other.
-// None of this runs. Its first two facts are part of `State.is_valid`.
+// None of this runs. Its facts about the tables are part of `State.is_valid`.
 part of state
 
 import ./copies { fingerprint, is_copy }
@@ -19,6 +19,18 @@ spec fn State.keeps_sides(self) -> Bool {
   every id: Text {
     if @scenes.row(id) is some(scene) and scene.stage is :accepted(collection, _) {
       @rooms.row(scene.fingerprint)?.collection == collection
+    }
+  }
+}
+
+// A room is only on a side if a scene with that room was accepted there.
+spec fn State.has_true_rooms(self) -> Bool {
+  every print: Text {
+    if @rooms.row(print) is some(room) {
+      @scenes.row(room.first_scene) is some(scene)
+        and scene.fingerprint == print
+        and scene.stage is :accepted(collection, _)
+        and collection == room.collection
     }
   }
 }
