@@ -1,5 +1,5 @@
 // The stored data, and the rules that every change to it follows.
-part access, admission, divide, listings, releases, valid
+part access, admission, divide, listings, releases, reports, valid
 
 import server/saved_state { Tx }
 import server/store
@@ -16,6 +16,7 @@ pub data SceneIndexes {
   designer: store.Index<(Text, Moment)>,
   status: store.Index<(Text, Moment)>,
   collection: store.Index<(Text, Int, Moment)>,
+  kind: store.Index<(Text, Text)>,
 }
 
 pub SceneIndexes is store.Indexes<Text, Scene> {
@@ -24,6 +25,7 @@ pub SceneIndexes is store.Indexes<Text, Scene> {
     @status.add((scene.stage.status().name, scene.submitted_at))
     if scene.stage is :accepted(collection, first_release) {
       @collection.add((collection.name, first_release, scene.submitted_at))
+      @kind.add((collection.name, scene.kind.name))
     }
   }
 }
@@ -92,6 +94,8 @@ pub State is saved_state.Stored {
     proved require kept_releases
 
     if not tx.skips_proof {
+      proved require after.has_same_releases(before)
+      proof same_scenes_give_same_reports(before, after)
       proved require if before.is_valid() { after.is_valid() }
     }
   }

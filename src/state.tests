@@ -111,8 +111,8 @@ test "a room and its copies are on one side of the divide" {
 const release = Release {
   published_at: Moment.epoch(),
   custodian: "cy",
-  practice: Coverage.of([]),
-  test: Coverage.of([]),
+  practice: Coverage.of(_ => 0),
+  test: Coverage.of(_ => 0),
 }
 
 test "a custodian adds each release, with the next number" {

@@ -8,6 +8,8 @@ spec fn State.is_valid(self) -> Bool {
     and @has_true_rooms()
     and @has_true_verdicts()
     and @has_three_people()
+    and @has_unbroken_numbers()
+    and @has_true_reports()
 }
 
 pub proof fn new_state_is_valid() { claim State {}.is_valid() }
