@@ -8,17 +8,69 @@ pub type PageSize = Int where 1 <= it <= 200
 pub data Paging is http.Query { from: Text = "", limit: PageSize = 50 }
 pub data ScenePage is Json { scenes: List<SceneView>, next: Text? }
 
+type Listing = own | queue | collection(Collection) | released(number: Int, collection: Collection)
+
+// Who may ask for a list.
+spec fn State.may_list(self, role: Role, listing: Listing) -> Bool {
+  match listing {
+    :own => true
+    :queue => role is not :designer
+    :collection(side) => side is :practice or role is :custodian
+    :released(number, side) =>
+      (side is :practice or role is :custodian) and @releases.row(number) is not none
+  }
+}
+
+// Which scenes a list has. The walks below find them without this.
+fn Listing.has(self, viewer: Viewer, scene: Scene) -> Bool {
+  claim if self is :released(number, side) { result == is_released(scene, number, side) }
+
+  match self {
+    :own => scene.designer == viewer.id
+    :queue => if viewer.role is :custodian {
+      scene.stage is :approved
+    } else {
+      scene.stage is :in_review
+    }
+    :collection(side) => scene.stage.collection() == side
+    :released(number, side) =>
+      scene.stage is :accepted(actual, first_release) and actual == side and first_release <= number
+  }
+}
+
+// The page has only summaries of scenes that are in the list.
+spec fn State.shows_page(self, viewer: Viewer, listing: Listing, page: ScenePage) -> Bool {
+  every view in page.scenes {
+    @scenes.row(view.id) is some(scene)
+      and listing.has(viewer, scene)
+      and view == @summary(viewer, view.id, scene)
+  }
+}
+
 pub fn State.own_scenes(self, viewer: Viewer, paging: Paging) -> ScenePage {
-  @page(viewer, @scenes.all_by(it => it.designer).under(viewer.id), paging)
+  claim @shows_page(viewer, :own, result)
+
+  @page(viewer, :own, @scenes.all_by(it => it.designer).under(viewer.id), paging)
 }
 
 pub fn State.queue(self, viewer: Viewer, paging: Paging) -> ScenePage {
-  @page(viewer, @scenes.all_by(it => it.status).under(viewer.judges().name), paging)
+  claim succeeds == @may_list(viewer.role, :queue)
+  claim if succeeds { @shows_page(viewer, :queue, result) }
+
+  @page(viewer, :queue, @scenes.all_by(it => it.status).under(viewer.judges().name), paging)
 }
 
 pub fn State.collection(self, viewer: Viewer, collection: Collection, paging: Paging) -> ScenePage {
+  claim succeeds == @may_list(viewer.role, :collection(collection))
+  claim if succeeds { @shows_page(viewer, :collection(collection), result) }
+
   viewer.must_see(collection)
-  @page(viewer, @scenes.all_by(it => it.collection).under(collection.name), paging)
+  @page(
+    viewer,
+    :collection(collection),
+    @scenes.all_by(it => it.collection).under(collection.name),
+    paging,
+  )
 }
 
 pub fn State.released(
@@ -28,18 +80,35 @@ pub fn State.released(
   collection: Collection,
   paging: Paging,
 ) -> ScenePage {
+  claim succeeds == @may_list(viewer.role, :released(number, collection))
+  claim if succeeds { @shows_page(viewer, :released(number, collection), result) }
+
   viewer.must_see(collection)
   if not @releases.has(number) { fail error.not_found() }
   accepted = @scenes.all_by(it => it.collection).under(collection.name)
-  @page(viewer, accepted.through((collection.name, number)), paging)
+  @page(viewer, :released(number, collection), accepted.through((collection.name, number)), paging)
 }
 
+// A proof doesn't know which rows of an index a page takes, so each is checked as it's listed.
+// Still pass a walk of just the list's scenes, since skipping others would take time that could be
+// measured.
 fn State.page<Key: store.SavedKey>(
   self,
   viewer: Viewer,
+  listing: Listing,
   take rows: store.Iter<Text, Scene, store.InMemory, store.ByIndex<Key>>,
   paging: Paging,
 ) -> ScenePage {
-  page = rows.page(paging.from, paging.limit, (id, scene) => @summary(viewer, id, scene))
+  proved require @may_list(viewer.role, listing)
+  proved require every id: Text {
+    if rows.plan.rows.get(id) is some(scene) { @scenes.row(id) == scene }
+  }
+
+  claim @shows_page(viewer, listing, result)
+
+  page = rows.page<SceneView>(paging.from, paging.limit, (id, scene) => {
+    if listing.has(viewer, scene) { @summary(viewer, id, scene) } else { none }
+  })
+
   ScenePage { scenes: page.items, next: page.next }
 }
