@@ -11,7 +11,7 @@
 ## Rules that must always hold
 1. A room and its rotated or mirrored copy never land on opposite sides of the practice and test divide.
 2. A scene whose goal the robot can't reach is returned, unless that was declared deliberate. A goal that it can reach is never called unreachable.
-3. Only a custodian is shown a secret room. No rejection notice reveals a layout.
+3. Anyone but a custodian is shown a scene's layout in just two cases: while it's in review, to reviewers and its designer, and once it's in the practice collection, to every role. So only a custodian is shown a test scene's layout. Another scene with the same room is shown while it's in review, like any other, since hiding it would confirm a guess. Nothing that others are sent says which scenes are in the test collection, and no rejection notice reveals a layout.
 4. A scene is accepted only after a reviewer has approved it and a custodian has placed it, and its designer, reviewer and custodian are three different people.
 5. Releases are numbered 1, 2, 3 and so on. Each has every scene accepted before it, never changes, and reports exactly the kinds of room that it lacks.
 

@@ -114,16 +114,42 @@ fn State.original(self, viewer: Viewer, id: Str, fingerprint: Str) -> Original? 
 // Returns none if there's no such scene, or the viewer may not know of it. Nothing else gives out
 // a saved layout.
 pub fn State.show_scene(self, viewer: Viewer, id: Str) -> SceneView? {
-  claim if result is some(view) and view.layout is not none {
-    view.layout == @layouts.row(id)
-      and @scenes.row(id) is some(saved)
-      and (viewer.role is :custodian or saved.stage is :in_review | :accepted(:practice, _))
+  claim (result is not none)
+    == (@scenes.row(id) is some(saved)
+      and (viewer.role is not :designer
+        or saved.designer == viewer.id
+        or saved.stage is :accepted(:practice, _)))
+  claim if result is some(view) and @scenes.row(id) is some(saved) {
+    is_open = viewer.role is :custodian or saved.stage is :in_review | :accepted(:practice, _)
+    view.layout == if is_open { @layouts.row(id) } else { none }
   }
 
   scene = try @scenes.get(id)
   if not viewer.knows_of(scene) { return none }
   layout = if viewer.sees_layout(scene) { @layouts.get(id) } else { none }
   SceneView { ..@summary(viewer, id, scene), layout }
+}
+
+// The one way that a test room, or a copy of it, is shown to someone who isn't a custodian: as
+// another scene that's in review, to a reviewer or to that scene's designer.
+pub proof fn test_room_is_only_shown_in_review(
+  state: State,
+  viewer: Viewer,
+  id: Text,
+  secret: Floor,
+  steps: [Floor],
+) {
+  require state.is_valid(), state.has_room(:test, secret), viewer.role is not :custodian
+  claim if state.show_scene(viewer, id)?.layout is some(shown)
+      and is_copy(secret, Floor.of(shown.grid), steps) {
+    state.scenes.row(id) is some(scene)
+      and scene.stage is :in_review
+      and (viewer.role is :reviewer or scene.designer == viewer.id)
+  }
+
+  if state.layouts.row(id) is some(saved) {
+    copies.copy_is_recognized(secret, Floor.of(saved.grid), steps)
+  }
 }
 
 // Never called, only proved: putting a scene in the test collection makes no difference to what a

@@ -295,6 +295,31 @@ test "only a current custodian sees a test room" with scenarios {
   })
 }
 
+test "a copy of a test room is shown while it's in review, like any scene, and never after"
+    with scenarios {
+  (step, body) = each(("approve", ""), ("reject", `{"reason":"wrong_kind"}`))
+  with_server(() => {
+    team = Team()
+    dan = hire(team.admin, "dan", "designer")
+    earlier = team.submitted(design(mirrored_galley))
+    secret = team.accepted(design(galley), "test")
+    later = team.submitted(design(mirrored_galley))
+    for path in [earlier, later] {
+      expect dan.get(path).status() == 404
+      for person in [team.designer, team.reviewer] {
+        shown = person.get(path)
+        expect shown.json_at("layout.grid") == json.encode(mirrored_galley)
+        expect not shown.contains("copy_of") and not person.get(secret).contains("layout")
+      }
+
+      expect team.reviewer.post("{path}/{step}", body).status() == 200
+      for person in [team.designer, team.reviewer] {
+        expect not person.get(path).contains("layout")
+      }
+    }
+  })
+}
+
 test "a copy of a test room is declined in the same words as any other scene" with scenarios {
   with_server(() => {
     team = Team()
