@@ -8,7 +8,11 @@ pub type PageSize = Int where 1 <= it <= 200
 pub data Paging is http.Query { from: Text = "", limit: PageSize = 50 }
 pub data ScenePage is Json { scenes: List<SceneView>, next: Text? }
 
-type Listing = own | queue | collection(Collection) | released(number: Int, collection: Collection)
+pub type Listing =
+  | own
+  | queue
+  | collection(Collection)
+  | released(number: Int, collection: Collection)
 
 // Who may ask for a list.
 spec fn State.may_list(self, role: Role, listing: Listing) -> Bool {

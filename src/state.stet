@@ -1,5 +1,5 @@
 // The stored data, and the rules that every change to it follows.
-part access, admission, divide, listings, releases, reports, valid
+part access, admission, divide, listings, releases, reports, secrecy, valid
 
 import server/saved_state { Tx }
 import server/store
