@@ -455,6 +455,18 @@ test "a dismissed custodian sees nothing more, even by repeating a request" with
   })
 }
 
+test "a custodian who is given another role can't get a test report by repeating a request"
+    with scenarios {
+  role = each("designer", "reviewer")
+  with_server(() => {
+    team = Team()
+    expect publish_once(team.custodian, 0).contains("missing_kinds")
+    expect appoint(team.admin, "cy", role).status() == 200
+    repeated = publish_once(team.custodian, 0)
+    expect repeated.text_at("error") == "already_done" and not repeated.contains("missing_kinds")
+  })
+}
+
 test "the admin lists people with their roles" with scenarios {
   with_server(() => {
     admin = log_in("root")
@@ -469,7 +481,7 @@ fn try_to_judge(outsider: TestClient, path: Str) {
   _ = outsider.post("{path}/decline", "")
 }
 
-// Each of the next two runs in two worlds. The outsiders then try every route, and the test fails
+// Each of the next four runs in two worlds. The outsiders then try every route, and the test fails
 // if they're sent anything different.
 test "no route tells an outsider that a scene joined the test collection" with scenarios {
   set_time_limit(5m)
@@ -504,6 +516,66 @@ test "a designer can't find out whether a guess at a secret room was right" with
     guess = prober.approved(design(rotated_galley))
     _ = team.custodian.post("{guess}/decline", "")
     expect prober.designer.get(guess).text_at("status") == "declined"
+  })
+}
+
+test "no route tells the admin, a person with no role or a former custodian of a test scene"
+    with scenarios {
+  set_time_limit(5m)
+  two_worlds.run(with_server, worlds => {
+    team = Team()
+    (dismissed, demoted) =
+      (hire(team.admin, "cal", "custodian"), hire(team.admin, "cat", "custodian"))
+    _ = team.accepted(design(study), "practice")
+    for _ in 0..2 { _ = team.accepted(design([".B", ".."]), "test") }
+    cursor = demoted.get("/collections/test?limit=1").text_at("next")
+    for former in [dismissed, demoted] { _ = publish_once(former, 0) }
+    expect team.admin.delete("/people/cal/role").status() == 204
+    expect appoint(team.admin, "cat", "reviewer").status() == 200
+
+    path = team.approved(design(galley))
+    outsiders = [team.admin, sign_up("sam"), dismissed, demoted]
+    _ = worlds.secretly(
+      owner: team.custodian,
+      outsiders,
+      () => accept(team.custodian, path, "test"),
+    )
+    _ = team.publish()
+    for outsider in outsiders {
+      try_to_judge(outsider, path)
+      _ = accept(outsider, path, "practice")
+      _ = publish_once(outsider, 0)
+    }
+
+    lists = [
+      "/scenes", "/queue", "/collections/practice", "/collections/test", "/releases/3/practice",
+    ]
+    worlds.also_get(lists.flat_map(list => ["{list}?limit=1", "{list}?from={cursor}"]))
+  })
+}
+
+// Takes a scene to each stage at which its layout is hidden, and returns the last reply.
+fn Team.hide_everywhere(self, grid: Grid) -> Reply {
+  _ = @submitted(design(grid, deliberately_unreachable: true))
+  _ = @reviewer.post("{@submitted(design(grid))}/reject", `{"reason":"wrong_kind"}`)
+  _ = @approved(design(grid))
+  _ = @custodian.post("{@approved(design(grid))}/decline", "")
+  accept(@custodian, @approved(design(grid)), "test")
+}
+
+// In the tests above, both worlds have the same layouts, so a route that showed one would pass.
+test "no route or notice depends on the layout of a scene whose review is over" with scenarios {
+  set_time_limit(5m)
+  two_worlds.run(with_server, worlds => {
+    team = Team()
+    _ = worlds.secretly_either(
+      owner: team.custodian,
+      outsiders: [team.designer, team.reviewer, team.admin],
+      () => team.hide_everywhere(galley),
+      () => team.hide_everywhere(study),
+    )
+    _ = team.submitted(design(mirrored_galley))
+    _ = team.publish()
   })
 }
 
