@@ -605,3 +605,197 @@ test "no sequence of requests breaks a rule or gets a 500" (seed: request_search
   set_time_limit(5m)
   request_search.run(with_server, seed, set_up_team)
 }
+
+// The rest of this file compares the server with a plain model, in which a release is a list of the
+// scenes that had been accepted. Drawings with the same `room` are copies of each other.
+table Drawing | room: Int | is_passable: Bool {
+  upright     | 1         | true
+  rotated     | 1         | true
+  mirrored    | 1         | true
+  small       | 2         | true
+  bare        | 3         | true
+  split       | 4         | false
+}
+
+fn Drawing.grid(self) -> Grid {
+  match self {
+    :upright => galley
+    :rotated => rotated_galley
+    :mirrored => mirrored_galley
+    :small => study
+    :bare => ["."]
+    :split => walled
+  }
+}
+
+type Verdict = approve | reject | decline | practice | test
+type Pick = Int where 0 <= it < 4
+
+// `admit` takes a new scene through every step, so that most runs have releases with scenes in
+// them.
+type Action =
+  | submit(Drawing, Kind, is_declared: Bool)
+  | judge(Pick, Verdict)
+  | admit(Drawing, Kind, is_secret: Bool)
+  | publish
+  | crash
+
+type Actions = List<Action> where it.size <= 24
+
+// A stage is a status, or the collection of an accepted scene.
+data ModelScene { path: Text, drawing: Drawing, kind: Kind, stage: Text }
+data Model { scenes: List<ModelScene> = [], releases: List<List<ModelScene>> = [] }
+
+fn Model.submit(edit self, team: Team, drawing: Drawing, kind: Kind, is_declared: Bool) {
+  reply = submit(team.designer, design(drawing.grid(), kind, is_declared))
+  stage = if drawing.is_passable != is_declared { "in_review" } else { "returned" }
+  expect reply.text_at("status") == stage
+  @scenes.push(ModelScene { path: "/scenes/{reply.text_at("id")}", drawing, kind, stage })
+}
+
+fn Model.judge(edit self, team: Team, at: Int, verdict: Verdict) {
+  ModelScene { path, drawing, stage, .. } = @scenes[at]
+  (reply, needed, next) = match verdict {
+    :approve => (approve(team.reviewer, path), "in_review", "approved")
+    :reject =>
+      (team.reviewer.post("{path}/reject", `{"reason":"wrong_kind"}`), "in_review", "rejected")
+    :decline => (team.custodian.post("{path}/decline", ""), "approved", "declined")
+    :practice | :test => (accept(team.custodian, path, verdict.name), "approved", verdict.name)
+  }
+
+  crosses = @scenes.any(other => {
+    other.drawing.room == drawing.room
+      and (verdict, other.stage[..]) is (:practice, "test") | (:test, "practice")
+  })
+
+  if stage != needed {
+    expect reply.text_at("error") == "wrong_stage"
+  } else if crosses {
+    expect reply.text_at("error") == "crosses_divide"
+  } else {
+    expect reply.status() == 200
+    @scenes[at].stage = next
+  }
+}
+
+fn Model.act(edit self, team: Team, action: Action) {
+  match action {
+    :submit(drawing, kind, is_declared) => @submit(team, drawing, kind, is_declared)
+    :judge(age, verdict) => if age < @scenes.size { @judge(team, @scenes.size - 1 - age, verdict) }
+    :admit(drawing, kind, is_secret) => {
+      @submit(team, drawing, kind, is_declared: not drawing.is_passable)
+      @judge(team, @scenes.size - 1, :approve)
+      @judge(team, @scenes.size - 1, if is_secret { :test } else { :practice })
+    }
+    :publish => {
+      @releases.push(@scenes)
+      expect team.publish().int_at("number") == @releases.size
+    }
+    :crash => {
+      kill()
+      start([])
+    }
+  }
+}
+
+// Reads a whole list in small pages, and returns its scenes' paths, sorted.
+fn all_listed(person: TestClient, list: Str) -> List<Text> {
+  var page = person.get("{list}?limit=2"), paths = listed(page)
+  while page.contains(`"next"`) {
+    page = person.get("{list}?limit=2&from={page.text_at("next")}")
+    paths += listed(page)
+  }
+
+  paths.sorted()
+}
+
+fn paths_at(scenes: [ModelScene], stage: Str) -> List<Text> {
+  scenes.filter(it => it.stage == stage).map(it => it.path).sorted()
+}
+
+fn expect_release(reader: TestClient, number: Int, collection: Str, scenes: [ModelScene]) {
+  expect all_listed(reader, "/releases/{number}/{collection}") == paths_at(scenes, collection)
+
+  var counts = List<Text>(), missing = List<Text>()
+  for kind in Kind.all {
+    count = scenes.count(it => it.stage == collection and it.kind == kind)
+    if count == 0 {
+      missing.push(kind.name)
+    } else {
+      counts.push(json.object().put("kind", kind.name).put("scenes", count).finish())
+    }
+  }
+
+  release = reader.get("/releases/{number}")
+  expect release.json_at("{collection}.kinds") == "[{counts.join(",")}]"
+  expect release.json_at("{collection}.missing_kinds") == json.encode(missing)
+}
+
+fn Model.expect_same_lists(self, team: Team) {
+  expect all_listed(team.designer, "/scenes") == @scenes.map(it => it.path).sorted()
+  expect all_listed(team.reviewer, "/queue") == paths_at(@scenes, "in_review")
+  expect all_listed(team.custodian, "/queue") == paths_at(@scenes, "approved")
+  for (reader, collection) in [(team.designer, "practice"), (team.custodian, "test")] {
+    expect all_listed(reader, "/collections/{collection}") == paths_at(@scenes, collection)
+    for i, scenes in @releases { expect_release(reader, i + 1, collection, scenes) }
+  }
+}
+
+test "every list, release and refusal agrees with a plain model" (actions: Actions) with scenarios {
+  set_time_limit(5m)
+  with_server(() => {
+    team = Team()
+    var model = Model {}
+    for action in actions { model.act(team, action) }
+    model.act(team, :publish)
+    model.expect_same_lists(team)
+  })
+}
+
+// Past 9, a release's number sorts differently as a text.
+test "each of many releases keeps just the scenes that it had" with scenarios {
+  with_server(() => {
+    team = Team()
+    var model = Model {}
+    for i in 0..12 {
+      model.act(team, :admit(:upright, Kind.all[i % 8], is_secret: false))
+      model.act(team, :admit(:split, Kind.all[i % 3], is_secret: true))
+      model.act(team, :publish)
+    }
+
+    model.expect_same_lists(team)
+  })
+}
+
+test "whatever fails as scenes are accepted and released at once, each report matches its list"
+    with scenarios {
+  set_time_limit(5m)
+  with_server(() => {
+    team = Team()
+    var model = Model {}
+    for i, kind in [Kind.kitchen, :office] {
+      model.submit(team, :upright, kind, is_declared: false)
+      model.judge(team, i, :approve)
+    }
+
+    paths = model.scenes.map(it => it.path)
+    replies = simulate(() => tasks.map_index(4, i => {
+      if i % 2 == 0 { accept(team.custodian, paths[i / 2], "practice") } else { team.publish() }
+    }))
+
+    var earlier = List<Text>()
+    for number in 1..=team.publish().int_at("number") {
+      released = all_listed(team.designer, "/releases/{number}/practice")
+      expect earlier.all(path => released.has(path))
+      scenes = model.scenes
+        .filter(it => released.has(it.path))
+        .map(it => ModelScene { ..it, stage: "practice" })
+      expect_release(team.designer, number, "practice", scenes)
+      earlier = released
+    }
+
+    for i, path in paths {
+      if replies[2 * i].end is :status(200) { expect earlier.has(path) }
+    }
+  })
+}
