@@ -16,6 +16,7 @@ test "only the admin sets roles, and never their own" {
   expect broken_rule(State {}, "admin", state => state.roles.put("cy", :custodian)) is none
   expect broken_rule(State {}, "dee", state => state.roles.put("cy", :custodian)) == rule
   expect broken_rule(State {}, "admin", state => state.roles.put("admin", :custodian)) == rule
+  expect broken_rule(staffed(), "dee", state => state.roles.remove("cy")) == rule
 }
 
 const out_of_turn = "a scene takes each step in turn, by the right person"
@@ -63,6 +64,7 @@ test "a layout never changes" {
   wider = Layout { ..layout, grid: [".."] }
   expect broken_rule(before, "dee", state => state.layouts.put("s", wider))
     == "a layout never changes"
+  expect broken_rule(before, "dee", state => state.layouts.remove("s")) == "a layout never changes"
 }
 
 const approved = Scene { ..submitted, stage: :approved, reviewer: "rae" }
@@ -97,6 +99,53 @@ test "a scene is placed once, after its review, by a custodian who is new to it"
   expect rule_against(before, promoted, placed_by(promoted, :declined)) == out_of_turn
 }
 
+const stages: List<Stage> = [
+  :returned(:goal_unreachable),
+  :in_review,
+  :rejected(:wrong_kind),
+  :approved,
+  :declined,
+  :accepted(:practice, 1),
+  :accepted(:test, 1),
+]
+
+test "of all moves between stages, by any role, only the steps in turn are allowed" {
+  var allowed = List<Text>()
+  for role in Role.all {
+    var state = State {}
+    state.roles.put("pat", role)
+    for stage in stages {
+      if state.allows_step("pat", none, Scene { ..submitted, designer: "pat", stage }) {
+        allowed.push("{role.name}: {stage.status().name}")
+      }
+
+      for earlier in stages {
+        was = Scene { ..submitted, stage: earlier }
+        records = [
+          Scene { ..was, stage },
+          Scene { ..was, stage, reviewer: "pat" },
+          Scene { ..was, stage, custodian: "pat" },
+        ]
+        for now in records {
+          if state.allows_step("pat", was, now) {
+            allowed.push("{role.name}: {earlier.status().name} to {stage.status().name}")
+          }
+        }
+      }
+    }
+  }
+
+  expect allowed == [
+    "designer: returned",
+    "designer: in_review",
+    "reviewer: in_review to rejected",
+    "reviewer: in_review to approved",
+    "custodian: approved to declined",
+    "custodian: approved to accepted",
+    "custodian: approved to accepted",
+  ]
+}
+
 test "a room and its copies are on one side of the divide" {
   rule = "a room and its copies are on one side of the divide"
   var before = holding(approved)
@@ -123,6 +172,9 @@ test "a custodian adds each release, with the next number" {
   expect broken_rule(before, "rae", state => state.releases.put(2, release)) == rule
   expect broken_rule(before, "cy", state => state.releases.put(3, release)) == rule
   expect broken_rule(before, "cy", state => state.releases.remove(1)) == rule
+
+  rewritten = Release { ..release, test: Coverage.of(_ => 1) }
+  expect broken_rule(before, "cy", state => state.releases.put(1, rewritten)) == rule
 }
 
 test "an accepted scene joins the next release" {
