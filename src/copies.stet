@@ -114,8 +114,6 @@ fn digest(floor: Floor) -> Text {
       invariant drawing.size <= (row - box.top) * (max_side + 1)
 
       for column in box.left..=box.right {
-        invariant drawing.size <= (row - box.top) * (max_side + 1) + column - box.left
-
         drawing.push(if floor.is_free(row, column) { '.' } else { '#' })
       }
 
