@@ -7,7 +7,7 @@ import server/scenarios { Reply, TestClient, anonymous, as_user, kill, start, wa
 import server/two_worlds
 import ./floor { Cell, Grid }
 import ./inspection { Design, Layout }
-import ./scene { Kind }
+import ./scene { Flaw, Kind }
 
 fn with_server(scenario: fn()) {
   scenarios.run(main, settings: ["ADMIN_NAME=root", "ADMIN_PASSWORD=root password"], scenario)
@@ -184,6 +184,19 @@ test "a rejection has a fixed reason, with no layout and no words of the reviewe
     shown = team.designer.get(path)
     expect shown.text_at("status") == "rejected" and shown.text_at("notice.reason") == "wrong_kind"
     expect not shown.contains("layout")
+  })
+}
+
+test "a rejection's notice has the reason that the reviewer chose, and that reason's words"
+    with scenarios {
+  with_server(() => {
+    team = Team()
+    for flaw in Flaw.all {
+      path = team.submitted(design(galley))
+      _ = team.reviewer.post("{path}/reject", json.object().put("reason", flaw.name).finish())
+      expect team.designer.get(path).json_at("notice")
+        == json.object().put("reason", flaw.name).put("message", flaw.message).finish()
+    }
   })
 }
 
