@@ -5,6 +5,7 @@
 - **Should a copy of a secret room be refused as it's submitted?** It isn't, since that refusal would tell its designer that the layout in their hands is a secret one. It's reviewed like any other scene. The custodian is shown the match, and can only put the scene in the test collection or decline it, with the notice that every declined scene gets.
 - **May designers learn that their room became a test room?** The service doesn't tell them: the scene stays `approved`. Its designer and its reviewers have seen the room, though, and may guess when it never turns up in practice.
 - **Is a room with one chair moved still the same room?** Not here. Only exact copies are matched, so a near copy can land on the other side unless the custodian notices it.
+- **Are a test scene's title and kind secret?** No, only its layout and its collection. Its designer and the reviewers are still shown them, and a title is the designer's own words, so it could describe the room.
 - **Can an accepted scene be withdrawn,** say after a leak? Not yet. Every decision is final.
 - **Which kinds of room should a release have?** The spec names none, so there's a fixed list of eight, and a kind is missing from a collection that has no scene of it.
 
@@ -13,7 +14,7 @@
 2. A scene whose goal the robot can't reach is returned, unless that was declared deliberate. A goal that it can reach is never called unreachable.
 3. Anyone but a custodian is shown a scene's layout in just two cases: while it's in review, to reviewers and its designer, and once it's in the practice collection, to every role. So only a custodian is shown a test scene's layout. Another scene with the same room is shown while it's in review, like any other, since hiding it would confirm a guess. Nothing that others are sent says which scenes are in the test collection, and no rejection notice reveals a layout.
 4. A scene is accepted only after a reviewer has approved it and a custodian has placed it, and its designer, reviewer and custodian are three different people.
-5. Releases are numbered 1, 2, 3 and so on. Each has every scene accepted before it, never changes, and reports exactly the kinds of room that it lacks.
+5. Releases are numbered 1, 2, 3 and so on. Each has every scene accepted before it, never changes, and reports exactly how many scenes it has of each kind of room, and which kinds it lacks.
 
 ## Other rules
 - Two rooms are the same if the same cells are free, after any rotation or mirroring, leaving out wholly blocked rows and columns at the edges. The sort of furniture, the start, the goal, the robot's width and the kind make no difference.

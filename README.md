@@ -66,18 +66,35 @@ Whatever concerns the test collection is shown only to custodians. A list takes 
 
 ## What's proved
 
-These take the server library's word for sign-in and storage.
+All of these take the server library's word for sign-in and storage.
 
-- A submitted scene goes to review exactly when the robot fits at the start and either has a route to the goal, or has none and that was declared. Otherwise it's returned, and can never be accepted.
-- No series of requests puts a room and a rotated or mirrored copy of it in different collections.
+**Of the saved data,** after any series of requests, by any route, including one that's added later:
+
+- No two scenes in different collections have grids whose free cells are rotated or mirrored copies of each other.
+- In every scene that wasn't returned, the robot fits at the start, and either has a route to the goal, or has none and that was declared. The reason saved with a returned scene is true of its layout, and it can never be accepted.
 - A scene is accepted only after a reviewer approved it, by a custodian, and neither is its designer or the other. Only the admin sets roles.
-- Someone who isn't a custodian and asks for a scene gets its layout only while it's in review, or once it's in the practice collection. So a turned-down scene is never shown to them with a layout. Accepting a scene into the test collection changes nothing in what they get when they ask for any one scene, and they never get a release's test report.
-- Each release takes the next number, and its report never changes. An accepted scene is marked for the next release, and keeps that mark. A report calls a kind missing exactly when none of the scenes that were found for it has that kind. Finding those scenes is only tested.
+- Releases are numbered from 1 with no gap. Each has exactly the scenes that were accepted before it, and never changes. For both collections, its report has the true count of each kind, and calls a kind missing exactly when it has no such scene.
+
+The proofs go from an empty store, one change at a time. Nothing goes back over saved rows, so they suppose that those from an earlier build are right, and that the way to work out a fingerprint hasn't changed.
+
+**Of the calls that today's routes make:**
+
+- A fair step is never refused for a rule's sake. Any designer may submit, and any custodian may publish. A reviewer or a custodian who is new to a scene may judge it when it's their turn, except that it can't be accepted if a scene with the same fingerprint is in the other collection. The layout, kind and declaration that are saved are those submitted, and so is each decision.
+- Someone who isn't a custodian and asks for a scene gets its layout exactly when it's in the practice collection, or it's in review and they're a reviewer or its designer. So they only see a test room, or a copy of one, as another scene that's in review.
+- When someone who isn't a custodian now, even the admin or a former custodian, asks for a scene or a release, or tries to submit, judge or publish, the reply or refusal doesn't depend on a secret. Nor does a list's refusal, which scenes belong in a list, or what it says of each. The secrets are which approved scenes are in the test collection, the test reports, and the layouts of scenes that are neither in review nor in practice, apart from which practice room one is a copy of.
+- A release is shown with its saved reports, and only a custodian gets the one on the test side.
+
+These stop at the methods of `State`, so a new method needs its own, and a route that sent something else wouldn't be noticed by them. They don't cover what a custodian chooses to do or say, such as declining the copies of a test room.
+
+## What's checked at run time
+
+- Each scene on a page is checked to belong to its list, so no list has a scene that it shouldn't.
+- The rules on who may change what, in `State.rules`, are proved, and also checked before each change is saved.
 
 ## What's only tested
 
-- That lists, refusals and the other routes give away nothing about the test collection. Response times aren't checked.
-- The wording of notices, and which reason a returned scene is given.
-- That different rooms aren't taken for copies, and that thicker outer walls don't disguise one.
-- Which scenes are in each list and release, and the counts in a report.
+- That no list leaves a scene out, including a release's, and each list's order and pages. Generated runs compare the lists, reports and refusals with a plain model.
+- That the routes pass on the real caller and send what `State` returns, such as a scene's status and notice.
+- That no route leaks a secret as it's served, even by a page's cursor or a repeated request. Four scenarios try every route with and without a secret, and among their outsiders are designers, reviewers, the admin, a person with no role and former custodians. Response times aren't checked.
+- That different rooms have different fingerprints, and that thicker outer walls don't disguise a room. Every room of up to 12 cells is tried, and some larger ones.
 - Malformed input, simultaneous requests, crashes and disk faults, and the largest rooms.

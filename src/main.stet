@@ -3,12 +3,13 @@
 // What must never happen, and what stops it:
 // - A room and its copy are on opposite sides of the divide. copies.stet gives them one
 //   fingerprint, `State.rules` keeps a fingerprint on one side, and divide.stet joins the two.
-// - An undeclared unreachable goal gets in. A scene is only saved from an `Inspection`, whose
-//   claims rest on those of reach.stet.
-// - A secret room is revealed. Replies about scenes are made in access.stet, under its claims, and
-//   notices have the fixed words in scene.stet.
+// - An undeclared unreachable goal gets in. Every change has to prove that each scene's verdict is
+//   true of its saved layout (valid.stet), which rests on the claims of reach.stet.
+// - A secret room is revealed. Replies about scenes are made in access.stet, under its claims,
+//   notices have the fixed words in scene.stet, and secrecy.stet compares what outsiders are told.
 // - A scene skips a step, or one person takes two of them. `State.allows_step` refuses that.
-// - A release changes, or takes the wrong number. `State.rules` refuses that.
+// - A release changes, takes the wrong number or has a false report. `State.rules` refuses the
+//   first two, and reports.stet rules out the third.
 import cores
 import settings
 import system

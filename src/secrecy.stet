@@ -7,6 +7,7 @@ import ./scene { Flaw }
 
 // Two States that differ only in secrets: which approved scenes are in the test collection, the
 // layouts of scenes that are neither in review nor in practice, and the reports on the test side.
+// That a scene is a copy of a practice room is no secret.
 spec fn State.looks_like(self, other: State) -> Bool {
   (every person: Text { @roles.row(person) == other.roles.row(person) })
     and (every print: Text { @practice_room(print) == other.practice_room(print) })
