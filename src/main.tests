@@ -35,6 +35,14 @@ test "only the admin hands out roles, and can't take one" with scenarios {
   })
 }
 
+test "an email address is refused as a name, and leaves no account behind" with scenarios {
+  with_server(() => {
+    reply = anonymous().post("/join", `{"name":"dee@example.com","password":"a long password"}`)
+    expect reply.status() == 400 and reply.text_at("error") == "bad_name"
+    expect log_in("root").get("/people").int_at("people.size") == 1
+  })
+}
+
 fn hire(admin: TestClient, name: Str, role: Str) -> TestClient {
   person = sign_up(name)
   expect appoint(admin, name, role).status() == 200
