@@ -43,6 +43,28 @@ test "an email address is refused as a name, and leaves no account behind" with 
   })
 }
 
+test "whoever can sign up, by whatever name, can be given a role and lose it" with scenarios {
+  (prefix, suffix) = each(("", "x"), ("x", "x"), ("x", ""))
+  with_server(() => {
+    admin = log_in("root")
+    for mark in "Q7éİ😀 !\"#$%&'()*+,-./:;<=>?@[\\]^_`\{|}~".chars {
+      name = "{prefix}{mark}{suffix}"
+      login = json.object().put("name", name).put("password", "a long password").finish()
+      reply = anonymous().post("/join", login)
+      if reply.status() != 200 {
+        expect reply.text_at("error") == "bad_name" and mark is ' ' | '/' | '@'
+        continue
+      }
+
+      person = as_user(name).with_login(reply)
+      expect appoint(admin, name.percent_encode(), "designer").status() == 200
+      expect person.get("/scenes").status() == 200
+      expect admin.delete("/people/{name.percent_encode()}/role").status() == 204
+      expect person.get("/scenes").status() == 403
+    }
+  })
+}
+
 fn hire(admin: TestClient, name: Str, role: Str) -> TestClient {
   person = sign_up(name)
   expect appoint(admin, name, role).status() == 200
