@@ -26,4 +26,5 @@
 - Once a scene's review is over, or it's been returned, not even its designer is shown its layout, unless it joins the practice collection. It may be a draft or a copy of a secret room.
 - Designers and reviewers don't get a release's test report, since its counts could show where a room went. For the same reason, a release with nothing new is allowed.
 - A person has one role at most, and a change of role applies at once. The admin can't hold one, but is trusted: they could give one to a second account of their own.
+- Nobody can sign up under an email address, which is any name with an @ after its first character, since the service can't check whose it is. An older account with such a name can't be given a role, so its owner has to sign up again.
 - Accounts can't be deleted, and designers have no quota, since the admin appoints them.
