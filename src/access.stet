@@ -47,6 +47,15 @@ pub data SceneView is Json {
   layout: Layout? = none,
 }
 
+// It gives what was submitted as it was saved, since that's what a scene is judged by.
+spec fn SceneView.describes(self, id: Str, scene: Scene) -> Bool {
+  @id == id
+    and @title == scene.title
+    and @kind == scene.kind
+    and @deliberately_unreachable == scene.deliberately_unreachable
+    and @submitted_at == scene.submitted_at
+}
+
 // The first scene that was accepted with the same room.
 pub data Original { id: Text, collection: Collection }
 
@@ -84,7 +93,7 @@ fn Viewer.sees_layout(self, scene: Scene) -> Bool {
 }
 
 fn State.summary(self, viewer: Viewer, id: Str, scene: Scene) -> SceneView {
-  claim result.layout is none
+  claim result.describes(id, scene) and result.layout is none
   claim if viewer.role is not :custodian {
     result.collection != :test and result.copy_of?.collection != :test
   }
@@ -121,7 +130,7 @@ pub fn State.show_scene(self, viewer: Viewer, id: Str) -> SceneView? {
         or saved.stage is :accepted(:practice, _)))
   claim if result is some(view) and @scenes.row(id) is some(saved) {
     is_open = viewer.role is :custodian or saved.stage is :in_review | :accepted(:practice, _)
-    view.layout == if is_open { @layouts.row(id) } else { none }
+    view.describes(id, saved) and view.layout == if is_open { @layouts.row(id) } else { none }
   }
 
   scene = try @scenes.get(id)

@@ -10,6 +10,7 @@ pub fn State.submit(edit self, tx: Tx, id: Str, inspection: Inspection) -> Scene
   claim if succeeds {
     @layouts.row(id) == inspection.design.layout
       and @scenes.row(id) is some(saved)
+      and saved.title == inspection.design.title
       and saved.kind == inspection.design.kind
       and saved.deliberately_unreachable == inspection.design.deliberately_unreachable
       and saved.fingerprint == inspection.fingerprint

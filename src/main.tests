@@ -268,7 +268,9 @@ test "a copy of a room can only join the collection that the room is in" with sc
     start([])
     for grid in [galley, rotated_galley, mirrored_galley] {
       path = team.approved(design(grid, :office))
-      expect original.ends_with(team.custodian.get(path).text_at("copy_of.id"))
+      shown = team.custodian.get(path)
+      expect original.ends_with(shown.text_at("copy_of.id"))
+      expect shown.text_at("copy_of.collection") == home
       expect accept(team.custodian, path, other).text_at("error") == "crosses_divide"
       expect accept(team.custodian, path, home).text_at("status") == "accepted"
     }
