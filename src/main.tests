@@ -385,6 +385,17 @@ fn listed(page: Reply) -> List<Text> {
   List.filled_by(page.int_at("scenes.size"), i => "/scenes/{page.text_at("scenes.{i}.id")}")
 }
 
+// Reads a whole list in small pages, and returns its scenes' paths.
+fn listed_in_order(person: TestClient, list: Str) -> List<Text> {
+  var page = person.get("{list}?limit=2"), paths = listed(page)
+  while page.contains(`"next"`) {
+    page = person.get("{list}?limit=2&from={page.text_at("next")}")
+    paths += listed(page)
+  }
+
+  paths
+}
+
 test "designers list their own scenes in pages, oldest first" with scenarios {
   with_server(() => {
     team = Team()
@@ -459,6 +470,42 @@ test "a release has every scene accepted before it, reports what's missing, and 
   })
 }
 
+test "queues are oldest first, and accepted scenes go by release and then by age" with scenarios {
+  collection = each("practice", "test")
+  with_server(() => {
+    team = Team()
+    var paths = List<Text>()
+    for _ in 0..5 {
+      paths.push(team.submitted(design(galley)))
+      wait(1s)
+    }
+
+    expect listed_in_order(team.reviewer, "/queue") == paths
+    for path in paths.reversed() { _ = approve(team.reviewer, path) }
+    expect listed_in_order(team.custodian, "/queue") == paths
+
+    for batch in [paths[3..], paths[..3]] {
+      for path in batch.reversed() { _ = accept(team.custodian, path, collection) }
+      _ = team.publish()
+    }
+
+    for list in ["/collections/{collection}", "/releases/2/{collection}"] {
+      expect listed_in_order(team.custodian, list) == paths[3..] + paths[..3]
+    }
+  })
+}
+
+test "releases are listed in pages, newest first" with scenarios {
+  with_server(() => {
+    team = Team()
+    bodies = List.filled_by(3, _ => team.publish().body)
+    first = team.custodian.get("/releases?limit=2")
+    second = team.custodian.get("/releases?limit=2&from={first.text_at("next")}")
+    expect first.json_at("releases") == "[{bodies[2]},{bodies[1]}]"
+    expect second.json_at("releases") == "[{bodies[0]}]" and not second.contains("next")
+  })
+}
+
 test "only a custodian publishes a release, or sees its test side" with scenarios {
   with_server(() => {
     team = Team()
@@ -518,6 +565,10 @@ test "the admin lists people with their roles" with scenarios {
     expect hire(admin, "dee", "designer").get("/people").status() == 403
     expect admin.get("/people").json_at("people")
       == `[{"name":"root","role":null},{"name":"dee","role":"designer"}]`
+
+    cursor = admin.get("/people?limit=1").text_at("next")
+    expect admin.get("/people?limit=1&from={cursor}").body
+      == `{"people":[{"name":"dee","role":"designer"}]}`
   })
 }
 
@@ -743,15 +794,9 @@ fn Model.act(edit self, team: Team, action: Action) {
   }
 }
 
-// Reads a whole list in small pages, and returns its scenes' paths, sorted.
+// The model leaves out a list's order.
 fn all_listed(person: TestClient, list: Str) -> List<Text> {
-  var page = person.get("{list}?limit=2"), paths = listed(page)
-  while page.contains(`"next"`) {
-    page = person.get("{list}?limit=2&from={page.text_at("next")}")
-    paths += listed(page)
-  }
-
-  paths.sorted()
+  listed_in_order(person, list).sorted()
 }
 
 fn paths_at(scenes: [ModelScene], stage: Str) -> List<Text> {
