@@ -35,6 +35,14 @@ test "only the admin hands out roles, and can't take one" with scenarios {
   })
 }
 
+test "one admin can't give another a role" with scenarios {
+  with_server(() => {
+    kill()
+    start(["ADMIN_NAME=ada", "ADMIN_PASSWORD=ada password"])
+    expect appoint(log_in("ada"), "root", "custodian").text_at("error") == "is_admin"
+  })
+}
+
 test "an email address is refused as a name, and leaves no account behind" with scenarios {
   with_server(() => {
     reply = anonymous().post("/join", `{"name":"dee@example.com","password":"a long password"}`)
@@ -69,6 +77,19 @@ fn hire(admin: TestClient, name: Str, role: Str) -> TestClient {
   person = sign_up(name)
   expect appoint(admin, name, role).status() == 200
   person
+}
+
+test "logging out ends just that token, for good" with scenarios {
+  with_server(() => {
+    (first, second) = (hire(log_in("root"), "cy", "custodian"), log_in("cy"))
+    expect first.post("/logout", "").status() == 204
+    expect first.get("/collections/test").status() == 401
+
+    kill()
+    start([])
+    expect first.get("/collections/test").status() == 401
+    expect second.get("/collections/test").status() == 200
+  })
 }
 
 data Team { admin: TestClient, designer: TestClient, reviewer: TestClient, custodian: TestClient }
