@@ -77,6 +77,7 @@ pub fn State.list_releases(self, viewer: Viewer, paging: Paging) -> ReleasePage 
 // The view has its release's saved reports, but only a custodian's has the one on the test side.
 spec fn State.shows_release(self, viewer: Viewer, view: ReleaseView) -> Bool {
   @releases.row(view.number) is some(saved)
+    and view.published_at == saved.published_at
     and view.practice == saved.practice
     and if viewer.role is :custodian { view.test == saved.test } else { view.test is none }
 }
