@@ -4,10 +4,15 @@
 - **Who chooses between practice and test?** The custodian does, after the review. If designers chose, they and the reviewers would know which rooms are secret.
 - **Should a copy of a secret room be refused as it's submitted?** It isn't, since that refusal would tell its designer that the layout in their hands is a secret one. It's reviewed like any other scene. The custodian is shown the match, and can only put the scene in the test collection or decline it, with the notice that every declined scene gets.
 - **May designers learn that their room became a test room?** The service doesn't tell them: the scene stays `approved`. Its designer and its reviewers have seen the room, though, and may guess when it never turns up in practice.
-- **Is a room with one chair moved still the same room?** Not here. Only exact copies are matched, so a near copy can land on the other side unless the custodian notices it.
+- **Must response times hide secrets too?** They don't quite. A designer's own test scene, or a copy of one, takes some tens of nanoseconds longer to show than another approved scene. That can be measured with half a million requests from the same machine. A limit on each person's reads would make it impractical.
+- **Is a room with one chair moved still the same room?** Not here. Only exact copies are matched, so a near copy can land on the other side unless the custodian notices it. The alternative is to warn the custodian of close matches.
+- **Is floor outside a room's walls part of the room?** It is here. So if a walled test room is rotated and drawn with a border of `.`, it counts as new, and can join practice. Ignoring such floor needs a rule for what's outside, since a room needn't have walls, and new fingerprints for the saved scenes.
+- **Which "existing" rooms is a new one compared with?** Only accepted ones. So a custodian who picks a test room isn't told that another designer has a copy that's waiting or was turned down.
 - **Are a test scene's title and kind secret?** No, only its layout and its collection. Its designer and the reviewers are still shown them, and a title is the designer's own words, so it could describe the room.
 - **Can an accepted scene be withdrawn,** say after a leak? Not yet. Every decision is final.
-- **Which kinds of room should a release have?** The spec names none, so there's a fixed list of eight, and a kind is missing from a collection that has no scene of it.
+- **Which kinds of room should a release have?** The spec names none, so there's a fixed list of eight, and a kind is missing from a collection that has no scene of it. Copies and deliberately unreachable scenes count, so one room can fill several kinds if the reviewers let it.
+- **Should designers have a quota?** They have none, since the admin appoints them. Every scene is kept in memory for good, even a returned one. About 5,000 of the largest fill a 512 MB limit, which a runaway script does in seconds, and custodians then get 507 when they accept or publish. Raising `STET_MEMORY` makes room. The alternatives are a quota, or keeping layouts on disk.
+- **What if a password is stolen?** None can be changed. The admin can take a person's role away and give it to their new account. But an admin can't be removed, even after another is added, so whoever has that password can always appoint a custodian.
 
 ## Rules that must always hold
 1. A room and its rotated or mirrored copy never land on opposite sides of the practice and test divide.
@@ -27,4 +32,4 @@
 - Designers and reviewers don't get a release's test report, since its counts could show where a room went. For the same reason, a release with nothing new is allowed.
 - A person has one role at most, and a change of role applies at once. The admin can't hold one, but is trusted: they could give one to a second account of their own.
 - Nobody can sign up under an email address, which is any name with an @ after its first character, since the service can't check whose it is. An older account with such a name can't be given a role, so its owner has to sign up again.
-- Accounts can't be deleted, and designers have no quota, since the admin appoints them.
+- Accounts can't be deleted.
