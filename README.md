@@ -80,7 +80,7 @@ The proofs go from an empty store, one change at a time. Nothing goes back over 
 **Of the calls that today's routes make:**
 
 - A fair step is never refused for a rule's sake. Any designer may submit, and any custodian may publish. A reviewer or a custodian who is new to a scene may judge it when it's their turn, except that it can't be accepted if a scene with the same fingerprint is in the other collection. Each decision is saved as it was made.
-- A scene's title, kind, declaration and layout are saved as they were submitted, and are unchanged wherever they're shown.
+- A scene's title, kind, declaration and layout are saved as they were submitted, and aren't altered when it's fetched or listed.
 - A designer or a reviewer who asks for a scene gets its layout exactly when it's in the practice collection, or it's in review and they're a reviewer or its designer. So they only see a test room, or a copy of one, as another scene that's in review.
 - When someone who isn't a custodian now, even the admin or a former custodian, asks for a scene or a release, or tries to submit, judge or publish, the reply or refusal doesn't depend on a secret. Nor does a list's refusal, which scenes belong in a list, or what it says of each. The secrets are which approved scenes are in the test collection, the test reports, and the layouts of scenes that are neither in review nor in practice, apart from which practice room one is a copy of.
 - A release is shown with its saved reports, and only a custodian gets the one on the test side.
