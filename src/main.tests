@@ -593,6 +593,25 @@ test "the admin lists people with their roles" with scenarios {
   })
 }
 
+test "a runaway designer is stopped at 200 scenes, and the others carry on" with scenarios {
+  with_server(() => {
+    team = Team()
+    other = Team { ..team, designer: hire(team.admin, "dan", "designer") }
+    path = other.approved(design(galley))
+    for _ in 0..200 {
+      expect submit(team.designer, design(walled)).text_at("status") == "returned"
+    }
+
+    refused = submit(team.designer, design(walled))
+    expect refused.status() == 429 and refused.text_at("error") == "quota_reached"
+
+    page = team.designer.get("/scenes?limit=200")
+    expect page.int_at("scenes.size") == 200 and not page.contains(`"next"`)
+    expect accept(team.custodian, path, "practice").status() == 200
+    expect team.publish().status() == 201
+  })
+}
+
 fn try_to_judge(outsider: TestClient, path: Str) {
   _ = outsider.post("{path}/reject", `{"reason":"wrong_kind"}`)
   _ = outsider.post("{path}/decline", "")
