@@ -17,12 +17,13 @@ import server/auth
 import server/config
 import server/http
 import server/members
+import server/rules
 import server/saved_state
 import ./accounts
 import ./people
 import ./release_routes
 import ./scene_routes
-import ./state { admin_rank, database }
+import ./state { admin_rank, database, default_quota, Quota }
 
 fn add_routes(edit router: http.Router<Text>) {
   accounts.add_routes(edit router)
@@ -36,15 +37,30 @@ fn sign_in(request: http.SignInRequest) -> auth.SignIn<Text> {
   members.identify_caller(request, database.members())
 }
 
+// `settings.int` would take an empty value for one that isn't set.
+fn read_quota() -> Quota {
+  setting = Env.get("DAILY_SCENES") else return default_quota
+  if setting.to_int() is some(number) and number >= 1 { return number }
+  fail settings.invalid("DAILY_SCENES", "it has to be a whole number of 1 or more")
+}
+
 fn main() {
   system.private_file_modes()  // so that this machine's other users can't read the secret rooms
   host = settings.host("HOST") else "127.0.0.1"
   port = settings.port("PORT") else 8080
+  quota = read_quota()
   http_config = http.Config { max_body: 65_536, staff_role: admin_rank, logged_params: ["id"] }
 
   // Check the settings first, since opening the data may upgrade it, and that can't be undone.
   http_config.validate(host)
   with saved_state.Store = database.open() {
+    if database.state().quota != quota {
+      database.change(rules.no_caller(), (state, tx) => {
+        tx.allow_when_full()  // A full store is a likely reason for a new quota.
+        state.set_quota(quota)
+      })
+    }
+
     members.add_admin_from_env("ADMIN_NAME", "ADMIN_PASSWORD", database, role: admin_rank)
     cores.each(config.core_count(port), _ => {
       http.serve(

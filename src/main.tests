@@ -3,7 +3,9 @@ import json
 import tasks
 import server/access_test { Customer }
 import server/request_search
-import server/scenarios { Reply, TestClient, anonymous, as_user, kill, start, wait }
+import server/scenarios {
+  Reply, TestClient, anonymous, as_user, count_writes_containing, kill, run_command, start, wait,
+}
 import server/two_worlds
 import ./floor { Cell, Grid }
 import ./inspection { Design, Layout }
@@ -610,6 +612,20 @@ test "a runaway designer is stopped at 200 scenes, and the others carry on" with
     expect accept(team.custodian, path, "practice").status() == 200
     expect team.publish().status() == 201
   })
+}
+
+test "a bad DAILY_SCENES is named, and stops the server before it opens its data" with scenarios {
+  setting = "DAILY_SCENES={each("0", "many", "-1", "2.5")}"
+  scenarios.run(
+    main,
+    autostart: false,
+    settings: [setting, "ADMIN_NAME=root", "ADMIN_PASSWORD=root password"],
+    () => {
+      ended = run_command("")
+      expect ended.exit_code == 2 and ended.stderr.contains("DAILY_SCENES")
+      expect count_writes_containing("root") == 0
+    },
+  )
 }
 
 fn try_to_judge(outsider: TestClient, path: Str) {

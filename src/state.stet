@@ -1,5 +1,5 @@
 // The stored data, and the rules that every change to it follows.
-part access, admission, divide, listings, releases, reports, secrecy, valid
+part access, admission, divide, listings, quota, releases, reports, secrecy, valid
 
 import server/saved_state { Tx }
 import server/store
@@ -36,9 +36,10 @@ pub data KnownRoom { collection: Collection, first_scene: Text }
 pub type State {
   pub roles: store.Table<Text, Role> = store.Table(),  // by member id
   scenes: store.Table<Text, Scene, store.InMemory, SceneIndexes> = store.Table(),
-  layouts: store.Table<Text, Layout> = store.Table(),   // by scene id
+  layouts: store.Table<Text, Layout> = store.Table(),  // by scene id
   rooms: store.Table<Text, KnownRoom> = store.Table(),  // by fingerprint
   releases: store.Table<Int, Release> = store.Table(),  // by number
+  pub readonly quota: Quota = default_quota,  // DAILY_SCENES, kept here for the rules to read
 }
 
 pub State is store.Tables
@@ -50,7 +51,7 @@ pub State is saved_state.Stored {
 
   // These are proved for every route, and checked again before each change is saved.
   fn rules(before: State, after: State, edit tx: Tx) {
-    State { roles, scenes, layouts, rooms, releases } = after
+    State { roles, scenes, layouts, rooms, releases, quota } = after
 
     set_by_admin =
       roles.all_changes(before.roles, (id, _, _) => tx.role >= admin_rank and id != tx.user_id)
@@ -61,6 +62,14 @@ pub State is saved_state.Stored {
       scenes.all_changes(before.scenes, (_, was, now) => before.allows_step(tx.user_id, was, now))
     kept_order = tx.keeps_rule("a scene takes each step in turn, by the right person", in_order)
     proved require kept_order
+
+    within_quota = scenes.all_changes(before.scenes, (_, was, now) => {
+      (none, some(scene)) = (was, now) else return true
+      scene.submitted_at == tx.now and after.has_used_at_most(scene.designer, tx.now, quota)
+    })
+
+    kept_quota = tx.keeps_rule("a new scene is dated now, and is within the quota", within_quota)
+    proved require kept_quota
 
     kept_layouts =
       tx.keeps_rule("a layout never changes", layouts.all_old_rows(before.layouts, _ => false))

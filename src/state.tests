@@ -56,6 +56,23 @@ test "only a designer adds a scene, in their own name, and nobody removes one" {
   expect broken_rule(holding(submitted), "dee", state => state.scenes.remove("s")) == out_of_turn
 }
 
+test "a new scene is dated now, and is within the quota" {
+  rule = "a new scene is dated now, and is within the quota"
+  now = submitted.submitted_at
+  expect rule_against(staffed(), "dee", Scene { ..submitted, submitted_at: now - 1ms }) == rule
+
+  // An age is negative if the clock has been set back.
+  for (age, counts) in [(-48h, true), (0s, true), (24h - 1us, true), (24h, false)] {
+    for designer in ["de", "dee", "dee2"] {
+      var before = staffed()
+      before.set_quota(1)
+      before.scenes.put("earlier", Scene { ..submitted, designer, submitted_at: now - age })
+      broken = rule_against(before, "dee", submitted)
+      if counts and designer == "dee" { expect broken == rule } else { expect broken is none }
+    }
+  }
+}
+
 test "a layout never changes" {
   corner = Cell { row: 0, column: 0 }
   layout = Layout { grid: ["."], start: corner, goal: corner, robot_width: 1 }
