@@ -11,7 +11,7 @@
 - **Are a test scene's title and kind secret?** No, only its layout and its collection. Its designer and the reviewers are still shown them, and a title is the designer's own words, so it could describe the room.
 - **Can an accepted scene be withdrawn,** say after a leak? Not yet. Every decision is final.
 - **Which kinds of room should a release have?** The spec names none, so there's a fixed list of eight, and a kind is missing from a collection that has no scene of it. Copies and deliberately unreachable scenes count, so one room can fill several kinds if the reviewers let it.
-- **Should designers have a quota?** They have none, since the admin appoints them. Every scene is kept in memory for good, even a returned one. About 5,000 of the largest fill a 512 MB limit, which a runaway script does in seconds, and custodians then get 507 when they accept or publish. Raising `STET_MEMORY` makes room. The alternatives are a quota, or keeping layouts on disk.
+- **Should there be a limit on all scenes together?** There's none. Every scene is kept in memory for good, and about 5,000 of the largest fill a 512 MB limit. A runaway script that nobody stops gets there in about 25 days at 200 a day, and custodians then get 507 when they accept or publish. Raising `STET_MEMORY` makes room. The alternative is to keep layouts on disk.
 - **What if a password is stolen?** None can be changed. The admin can take a person's role away and give it to their new account. But an admin can't be removed, even after another is added, so whoever has that password can always appoint a custodian.
 
 ## Rules that must always hold
@@ -20,11 +20,15 @@
 3. Anyone but a custodian is shown a scene's layout in just two cases: while it's in review, to reviewers and its designer, and once it's in the practice collection, to every role. So only a custodian is shown a test scene's layout. Another scene with the same room is shown while it's in review, like any other, since hiding it would confirm a guess. Nothing that others are sent says which scenes are in the test collection, and no rejection notice reveals a layout.
 4. A scene is accepted only after a reviewer has approved it and a custodian has placed it, and its designer, reviewer and custodian are three different people.
 5. Releases are numbered 1, 2, 3 and so on. Each has every scene accepted before it, never changes, and reports exactly how many scenes it has of each kind of room, and which kinds it lacks.
+6. No submission takes a person over the quota, even among simultaneous ones, and whether it's refused depends on no secret.
 
 ## Other rules
 - Two rooms are the same if the same cells are free, after any rotation or mirroring, leaving out wholly blocked rows and columns at the edges. The sort of furniture, the start, the goal, the robot's width and the kind make no difference.
 - A room belongs to the collection that accepts it first. That collection may take more scenes with the same room, as for another task.
 - A scene is also returned if the robot doesn't fit at the start, whatever was declared, or if its goal was declared unreachable and can be reached. A start or a goal outside the grid gets 400.
+- Every saved scene counts toward its designer's quota, even a returned one, until exactly 24 hours after its `submitted_at`, by the server's clock. Neither a restart nor a change of role resets the count. A refused submission doesn't count, and a 400 or a 403 comes before the quota's 429.
+- Repeating a saved submission with its `Idempotency-Key` works even at the quota, and doesn't count again.
+- Lowering `DAILY_SCENES` removes no scene, so someone who is then over it waits until they're under.
 - A scene can't be edited or deleted. A corrected one is a new submission.
 - Notices have fixed words. Reviewers and custodians can't add their own, which might describe a secret room.
 - A designer knows of their own scenes and the practice ones, and gets 404 for the rest. Reviewers and custodians know of them all.

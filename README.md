@@ -12,7 +12,11 @@ An HTTP service that reviews simulated rooms for a robot's practice and test col
     stet build
     ADMIN_NAME=root ADMIN_PASSWORD='a long password' tmp/main
 
-It listens on `HOST` and `PORT` (127.0.0.1:8080), and saves its data in the folder `DATA` (data). Keep its log as private as its data, since it shows which scenes were accepted. People sign up by themselves, and can do nothing until the admin gives them a role. Anyone can take a free name, or one that looks like another, so the admin should ask each person for theirs. This takes one scene all the way:
+It listens on `HOST` and `PORT` (127.0.0.1:8080), and saves its data in the folder `DATA` (data). Keep its log as private as its data, since it shows which scenes were accepted.
+
+A person may have at most `DAILY_SCENES` (200) scenes saved in any 24 hours. If that's set to anything but a whole number of 1 or more, in digits, the server says so and stops before it opens its data.
+
+People sign up by themselves, and can do nothing until the admin gives them a role. Anyone can take a free name, or one that looks like another, so the admin should ask each person for theirs. This takes one scene all the way:
 
 ```sh
 url=http://127.0.0.1:8080
@@ -48,7 +52,7 @@ A grid is a rectangle of up to 256 by 256 cells: `.` is floor, `#` is wall, and 
 | `POST /join`, `POST /login` | anyone | Takes `name` (not an email address) and `password`, and returns a bearer `token`, which `POST /logout` ends |
 | `GET /people` | admin | Lists people and their roles |
 | `PUT`, `DELETE /people/:name/role` | admin | Gives a `role`, or takes it away |
-| `POST /scenes` | designer | Submits a scene. A returned one gets 201 too, and has a `notice` |
+| `POST /scenes` | designer | Submits a scene. A returned one gets 201 too, and has a `notice`. Over the quota, it gets 429 `quota_reached` and isn't saved |
 | `GET /scenes` | any role | Lists the scenes that you submitted |
 | `GET /scenes/:id` | any role | Shows a scene, with its `layout` if you may see that. `copy_of` names an accepted scene with the same room |
 | `GET /queue` | reviewer, custodian | Lists the scenes that are waiting for your role |
@@ -73,13 +77,14 @@ All of these take the server library's word for sign-in and storage.
 - No two scenes in different collections have grids whose free cells are rotated or mirrored copies of each other. That compares whole grids, so a moved chair, or floor drawn outside the walls, makes a different room.
 - In every scene that wasn't returned, the robot fits at the start, and either has a route to the goal, or has none and that was declared. The reason saved with a returned scene is true of its layout, and it can never be accepted.
 - A scene is accepted only after a reviewer approved it, by a custodian, and neither is its designer or the other. Only the admin sets roles.
+- A new scene is dated when it's saved, and never leaves its designer with more scenes under 24 hours old than the quota allows.
 - Releases are numbered from 1 with no gap. Each has exactly the scenes that were accepted before it, and never changes. For both collections, its report has the true count of each kind, and calls a kind missing exactly when it has no such scene.
 
 The proofs go from an empty store, one change at a time. Nothing goes back over saved rows, so they suppose that those from an earlier build are right, and that the way to work out a fingerprint hasn't changed.
 
 **Of the calls that today's routes make:**
 
-- A fair step is never refused for a rule's sake. Any designer may submit, and any custodian may publish. A reviewer or a custodian who is new to a scene may judge it when it's their turn, except that it can't be accepted if a scene with the same fingerprint is in the other collection. Each decision is saved as it was made.
+- A fair step is never refused for a rule's sake. Any designer under the quota may submit, and any custodian may publish. A reviewer or a custodian who is new to a scene may judge it when it's their turn, except that it can't be accepted if a scene with the same fingerprint is in the other collection. Each decision is saved as it was made.
 - A scene's title, kind, declaration and layout are saved as they were submitted, and aren't altered when it's fetched or listed.
 - A designer or a reviewer who asks for a scene gets its layout exactly when it's in the practice collection, or it's in review and they're a reviewer or its designer. So they only see a test room, or a copy of one, as another scene that's in review.
 - When someone who isn't a custodian now, even the admin or a former custodian, asks for a scene or a release, or tries to submit, judge or publish, the reply or refusal doesn't depend on a secret. Nor does a list's refusal, which scenes belong in a list, or what it says of each. The secrets are which approved scenes are in the test collection, the test reports, and the layouts of scenes that are neither in review nor in practice, apart from which practice room one is a copy of.
@@ -97,6 +102,7 @@ These stop at the methods of `State`, so a new method needs its own, and a route
 - That no list leaves a scene out, including a release's, and each list's order and pages. Generated runs compare the lists, reports and refusals with a plain model.
 - That the routes pass on the real caller and send what `State` returns, and that a scene's status, notice and `copy_of` are right.
 - That anyone who can sign up can be given a role, that one admin can't give another a role, and that logging out ends a token.
+- That `DAILY_SCENES` becomes the quota, that its refusal is a 429, and that a repeated submission doesn't count again.
 - That no route leaks a secret as it's served, even by a page's cursor or a repeated request. Four scenarios try every route with and without a secret, and among their outsiders are designers, reviewers, the admin, a person with no role and former custodians.
 - That different rooms have different fingerprints, and that thicker outer walls don't disguise a room. Every room of up to 12 cells is tried, and some larger ones.
 - Malformed input, simultaneous requests, crashes and disk faults, and the largest rooms.

@@ -5,8 +5,11 @@ import ./inspection { Design, Inspection }
 import ./scene { Flaw }
 
 pub fn State.submit(edit self, tx: Tx, id: Str, inspection: Inspection) -> SceneView {
-  // Any designer may submit any scene, and what's saved is what they sent.
-  claim succeeds == (old @roles.row(tx.user_id) == :designer)
+  // Any designer under the quota may submit any scene, and what's saved is what they sent.
+  claim succeeds
+    == (old @roles.row(tx.user_id) == :designer
+      and (old self).quota_used(tx.user_id, tx.now) < old @quota)
+  claim if succeeds { @quota_used(tx.user_id, tx.now) <= @quota }
   claim if succeeds {
     @layouts.row(id) == inspection.design.layout
       and @scenes.row(id) is some(saved)
@@ -23,6 +26,10 @@ pub fn State.submit(edit self, tx: Tx, id: Str, inspection: Inspection) -> Scene
 
   viewer = @viewer(tx.user_id)
   viewer.must_be(:designer)
+  if not @has_used_at_most(tx.user_id, tx.now, @quota - 1) {
+    fail error.new(429, "You've reached your quota of scenes for 24 hours.", code: "quota_reached")
+  }
+
   Design { title, kind, layout, deliberately_unreachable } = inspection.design
   scene = Scene {
     title,
@@ -34,8 +41,10 @@ pub fn State.submit(edit self, tx: Tx, id: Str, inspection: Inspection) -> Scene
     designer: tx.user_id,
   }
 
+  spec before = self
   @scenes.insert(id, scene)
   @layouts.insert(id, layout)
+  proof one_scene_counts_once(before, self, id, tx.user_id, tx.now)
   @summary(viewer, id, scene)
 }
 

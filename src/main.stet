@@ -10,6 +10,7 @@
 // - A scene skips a step, or one person takes two of them. `State.allows_step` refuses that.
 // - A release changes, takes the wrong number or has a false report. `State.rules` refuses the
 //   first two, and reports.stet rules out the third.
+// - A submission takes someone over the quota. `State.rules` refuses that, by quota.stet's count.
 import cores
 import settings
 import system

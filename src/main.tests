@@ -1,10 +1,12 @@
 // These tests run the real server on a simulated network, disk and clock.
 import json
+import sim
 import tasks
 import server/access_test { Customer }
 import server/request_search
 import server/scenarios {
-  Reply, TestClient, anonymous, as_user, count_writes_containing, kill, run_command, start, wait,
+  Reply, TestClient, anonymous, as_user, checkpoint, count_writes_containing, kill, move_clock,
+  run_command, start, wait,
 }
 import server/two_worlds
 import ./floor { Cell, Grid }
@@ -626,6 +628,100 @@ test "a bad DAILY_SCENES is named, and stops the server before it opens its data
       expect count_writes_containing("root") == 0
     },
   )
+}
+
+test "every saved scene counts toward the quota, through a restart or a change of role"
+    with scenarios {
+  with_server(() => {
+    start(["DAILY_SCENES=3"])
+    team = Team()
+    ragged = doorway.replace("..#..", "..#.")
+    expect team.designer.post("/scenes", ragged).status() == 400
+    _ = team.submitted(design(walled))
+    rejected = team.submitted(design(study))
+    expect team.reviewer.post("{rejected}/reject", `{"reason":"wrong_kind"}`).status() == 200
+    _ = team.accepted(design(galley), "test")
+    expect submit(team.designer, design(study)).text_at("error") == "quota_reached"
+
+    kill()
+    start([])
+    expect submit(team.designer, design(study)).text_at("error") == "quota_reached"
+
+    expect team.admin.delete("/people/dee/role").status() == 204
+    expect submit(team.designer, design(study)).status() == 403
+    expect appoint(team.admin, "dee", "designer").status() == 200
+    expect submit(team.designer, design(study)).text_at("error") == "quota_reached"
+    expect team.designer.post("/scenes", ragged).status() == 400
+    expect submit(hire(team.admin, "dan", "designer"), design(study)).status() == 201
+  })
+}
+
+test "each start's quota applies to the scenes that are already saved" with scenarios {
+  with_server(() => {
+    team = Team()
+    paths = List.filled_by(2, _ => team.submitted(design(galley)))
+    start(["DAILY_SCENES=1"])
+    expect submit(team.designer, design(study)).status() == 429
+    expect approve(team.reviewer, paths[1]).status() == 200
+
+    start(["DAILY_SCENES=3"])
+    for status in [201, 429] {
+      expect submit(team.designer, design(study)).status() == status
+    }
+
+    start(["DAILY_SCENES="])  // In a scenario, this unsets it.
+    expect submit(team.designer, design(study)).status() == 201
+  })
+}
+
+test "a scene counts for exactly 24 hours, and a refused one doesn't count" with scenarios {
+  sim.set_max_delay(0ms)  // so that each request arrives at the very millisecond
+  with_server(() => {
+    start(["DAILY_SCENES=2"])
+    dee = Team().designer
+    first = checkpoint().at
+    tries = [
+      (0s, 201),
+      (6h, 201),
+      (24h - 1s, 429),
+      (24h, 201),
+      (24h + 1m, 429),
+      (30h, 201),
+      (48h - 1ms, 429),
+    ]
+    for (later, status) in tries {
+      move_clock(later - Duration.from_ms(checkpoint().at - first))
+      expect submit(dee, design(galley)).status() == status
+    }
+  })
+}
+
+test "a repeated submission gets its first reply, even at the quota, and counts once"
+    with scenarios {
+  quota = each(1, 2)
+  with_server(() => {
+    start(["DAILY_SCENES={quota}"])
+    dee = Team().designer
+    for i in 0..quota {
+      retrying = dee.with_header("idempotency-key", "key-{i}")
+      (first, second) = (submit(retrying, design(galley)), submit(retrying, design(galley)))
+      expect first.status() == 201 and second.status() == 201 and second.body == first.body
+    }
+
+    expect submit(dee.with_header("idempotency-key", "new"), design(galley)).status() == 429
+  })
+}
+
+test "of ten scenes sent at once, only as many are saved as the quota allows" with scenarios {
+  set_time_limit(5m)
+  with_server(() => {
+    start(["DAILY_SCENES=1"])
+    dan = hire(log_in("root"), "dan", "designer")
+    statuses =
+      simulate(only: [], () => tasks.map_index(10, _ => submit(dan, design(galley)).status()))
+    expect statuses.count(it => it == 201) == 1 and statuses.count(it => it == 429) == 9
+    expect dan.get("/scenes").int_at("scenes.size") == 1
+  })
 }
 
 fn try_to_judge(outsider: TestClient, path: Str) {

@@ -20,6 +20,18 @@ spec fn State.quota_used(self, person: Str, now: Moment) -> Int {
   @counted_scenes(person, now).size()
 }
 
+proof fn one_scene_counts_once(before: State, after: State, id: Text, person: Str, now: Moment) {
+  require after.scenes.differs_only_at(before.scenes, id)
+  claim after.quota_used(person, now) <= before.quota_used(person, now) + 1
+
+  (earlier, later) = (before.counted_scenes(person, now), after.counted_scenes(person, now))
+  prove every key: Text {
+    if later.has(key) { earlier.has(key) or key == id }
+  }
+
+  pigeonhole(later.keys(), key => key, earlier.keys() + [id])
+}
+
 fn State.has_used_at_most(self, person: Str, now: Moment, most: Int) -> Bool {
   claim result == (@quota_used(person, now) <= most)
 

@@ -9,7 +9,8 @@ import ./scene { Flaw }
 // layouts of scenes that are neither in review nor in practice, and the reports on the test side.
 // That a scene is a copy of a practice room is no secret.
 spec fn State.looks_like(self, other: State) -> Bool {
-  (every person: Text { @roles.row(person) == other.roles.row(person) })
+  @quota == other.quota
+    and (every person: Text { @roles.row(person) == other.roles.row(person) })
     and (every print: Text { @practice_room(print) == other.practice_room(print) })
     and (every id: Text { @has_like_scene(other, id) })
     and (every number: Int { @has_like_release(other, number) })
@@ -95,7 +96,19 @@ pub fn submitting_keeps_secrets(
 ) -> ProofOnly<Bool> fails nothing {
   claim result
 
+  proof quota_used_is_no_secret(one, other, tx.user_id, tx.now)
   agree(edit one, edit other, tx, state => state.submit(tx, id, inspection))
+}
+
+proof fn quota_used_is_no_secret(one: State, other: State, person: Str, now: Moment) {
+  claim if one.looks_like(other) { one.quota_used(person, now) == other.quota_used(person, now) }
+
+  if one.looks_like(other) {
+    (ours, theirs) = (one.counted_scenes(person, now), other.counted_scenes(person, now))
+    prove every id: Text { ours.has(id) == theirs.has(id) }
+    pigeonhole(ours.keys(), id => id, theirs.keys())
+    pigeonhole(theirs.keys(), id => id, ours.keys())
+  }
 }
 
 pub fn reviewing_keeps_secrets(

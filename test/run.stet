@@ -1,8 +1,9 @@
 // Takes the largest rooms through the built server, from submission to a release, with a kill on
-// the way.
+// the way, and then has a runaway designer try to fill its memory.
 import exec
 import json { Json }
 import settings
+import tasks
 import unix
 import web
 
@@ -17,8 +18,7 @@ data Scene is Json { id: Text, status: Text, layout: Layout? }
 data Coverage { missing_kinds: List<Text> }
 data Release is Json { number: Int, practice: Coverage, test: Coverage }
 
-// Starts the server, and waits until it says that it's ready.
-fn start() -> exec.Child {
+fn launch(setting: exec.Variable) -> exec.Child {
   program = settings.program("PROGRAM") else panic("PROGRAM isn't set")
   options = exec.Start {
     output: :pipe,
@@ -26,11 +26,18 @@ fn start() -> exec.Child {
     env: [
       exec.Variable { name: "ADMIN_NAME", value: "root" },
       exec.Variable { name: "ADMIN_PASSWORD", value: "a long password" },
+      setting,
     ],
     overrides: exec.any_environment(),
   }
 
   :started(server) = exec.start(program, options) else panic("the server didn't start")
+  server
+}
+
+// Starts the server, and waits until it says that it's ready.
+fn start() -> exec.Child {
+  server = launch(exec.Variable { name: "STET_MEMORY", value: "512M" })
   if Exec.stream(server, :output)?.next() is none { panic("the server didn't start") }
   server
 }
@@ -43,10 +50,10 @@ fn enter(path: Url, name: Str) -> web.Client {
   client
 }
 
-fn hire(admin: web.Client, role: Str) -> web.Client {
-  person = enter("/join", role)
+fn hire(admin: web.Client, name: Str, role: Str) -> web.Client {
+  person = enter("/join", name)
   body = json.object().put("role", role).finish()
-  _ = admin.request("/people/{role}/role", web.Request { method: "PUT", body: :json(body) })
+  _ = admin.request("/people/{name}/role", web.Request { method: "PUT", body: :json(body) })
   person
 }
 
@@ -65,12 +72,35 @@ fn hall(robot_width: Int, is_blocked: fn(Int, Int) -> Bool) -> Layout {
   }
 }
 
+// A scenario can't try this, since it takes an empty setting for none.
+fn check_empty_quota() {
+  server = launch(exec.Variable { name: "DAILY_SCENES", value: "" })
+  if Exec.stream(server, :output)?.next() is not none or Exec.wait(server) is not :exited(2) {
+    panic("an empty DAILY_SCENES wasn't refused")
+  }
+}
+
+// If they were all saved, these would take more than the server's memory.
+fn flood(runaway: web.Client) {
+  body = json.encode(Design { layout: hall(1, (row, _) => row == 1) })
+  call = web.Request { method: "POST", body: :json(body), effect: :once }
+  batches = tasks.map_index(12, _ => List.filled_by(500, _ => {
+    :response(reply) = runaway.send("/scenes", call) else panic("a scene got no reply")
+    reply.status
+  }))
+
+  saved = batches.sum(statuses => statuses.count(it => it == 201))
+  refused = batches.sum(statuses => statuses.count(it => it == 429))
+  if saved != 200 or refused != 5_800 { panic("the flood wasn't stopped at 200 scenes") }
+}
+
 fn main() {
+  check_empty_quota()
   var server = start()
   admin = enter("/login", "root")
-  designer = hire(admin, "designer")
-  reviewer = hire(admin, "reviewer")
-  custodian = hire(admin, "custodian")
+  designer = hire(admin, "dan", "designer")
+  reviewer = hire(admin, "rae", "reviewer")
+  custodian = hire(admin, "cy", "custodian")
 
   // The longest route, the most cells to visit, and the robots that take the most work to fit.
   rooms = [
@@ -107,6 +137,12 @@ fn main() {
   if release.practice.missing_kinds.size != 7 or release.test.missing_kinds.size != 7 {
     panic("the release's report is wrong")
   }
+
+  waiting = designer.post_json<Scene>("/scenes", json.encode(Design { layout: rooms[1].0 }))
+  _ = reviewer.request("/scenes/{waiting.id}/approve", web.Request { method: "POST" })
+  flood(hire(admin, "dee", "designer"))
+  _ = custodian.post_json<Scene>("/scenes/{waiting.id}/accept", `{"collection":"practice"}`)
+  _ = custodian.request("/releases", web.Request { method: "POST" })
 
   // On Windows, :term is a kill.
   stopped = exec.stop(server, :term, 10s)
