@@ -724,6 +724,33 @@ test "of ten scenes sent at once, only as many are saved as the quota allows" wi
   })
 }
 
+fn try_login(name: Str, password: Str) -> Reply {
+  anonymous().post("/login", json.object().put("name", name).put("password", password).finish())
+}
+
+fn change_password(person: TestClient, current: Str, wanted: Str) -> Reply {
+  body = json.object().put("old_password", current).put("new_password", wanted).finish()
+  person.post("/password", body)
+}
+
+test "a new password ends the old one and every earlier token, for good" with scenarios {
+  with_server(() => {
+    (first, second) = (Team().custodian, log_in("cy"))
+    reply = change_password(first, "cy password", "a new password")
+    expect reply.status() == 200
+    for _ in 0..2 {
+      for earlier in [first, second] { expect earlier.get("/collections/test").status() == 401 }
+      expect try_login("cy", "cy password").status() == 401
+      expect as_user("cy").with_login(reply).get("/collections/test").status() == 200
+
+      login = try_login("cy", "a new password")
+      expect login.body.replace(login.text_at("token"), reply.text_at("token")) == reply.body
+      kill()
+      start([])
+    }
+  })
+}
+
 fn try_to_judge(outsider: TestClient, path: Str) {
   _ = outsider.post("{path}/reject", `{"reason":"wrong_kind"}`)
   _ = outsider.post("{path}/decline", "")
