@@ -50,6 +50,7 @@ A grid is a rectangle of up to 256 by 256 cells: `.` is floor, `#` is wall, and 
 | Route | Who | What it does |
 |-|-|-|
 | `POST /join`, `POST /login` | anyone | Takes `name` (not an email address) and `password`, and returns a bearer `token`, which `POST /logout` ends |
+| `POST /password` | anyone signed in | Takes `old_password` and `new_password`, ends all your tokens, and answers as a login does. Gets 403 `bad_password` if the old one is wrong, and 400 if sign-up would refuse the new one |
 | `GET /people` | admin | Lists people and their roles |
 | `PUT`, `DELETE /people/:name/role` | admin | Gives a `role`, or takes it away |
 | `POST /scenes` | designer | Submits a scene. A returned one gets 201 too, and has a `notice`. Over the quota, it gets 429 `quota_reached` and isn't saved |
@@ -103,6 +104,7 @@ These stop at the methods of `State`, so a new method needs its own, and a route
 - That the routes pass on the real caller and send what `State` returns, and that a scene's status, notice and `copy_of` are right.
 - That anyone who can sign up can be given a role, that one admin can't give another a role, and that logging out ends a token.
 - That `DAILY_SCENES` becomes the quota, that its refusal is a 429, and that a repeated submission doesn't count again.
+- That a change of password ends the old one and every earlier token, even during a login, another change or a crash, and that a refused one changes nothing.
 - That no route leaks a secret as it's served, even by a page's cursor or a repeated request. Four scenarios try every route with and without a secret, and among their outsiders are designers, reviewers, the admin, a person with no role and former custodians.
 - That different rooms have different fingerprints, and that thicker outer walls don't disguise a room. Every room of up to 12 cells is tried, and some larger ones.
 - Malformed input, simultaneous requests, crashes and disk faults, and the largest rooms.

@@ -1,6 +1,8 @@
-// Signing up, and logging in and out. Accounts aren't deleted, since scenes record who handled
-// them.
+// Signing up, logging in and out, and changing a password. Accounts aren't deleted, since scenes
+// record who handled them.
 import error
+import unicode
+import server/account
 import server/http { Anyone, NoLimit, Request, Response, SignedIn }
 import server/members
 import server/verbs { Verbs }
@@ -13,6 +15,7 @@ pub fn add_routes(edit router: http.Router<Text>) {
   router.with(members.slow, group => {
     group.write("POST /join", join)
     group.write("POST /login", log_in)
+    group.write("POST /password", change_password)
   })
 }
 
@@ -34,4 +37,22 @@ fn log_in(_: Anyone<NoLimit>, request: Request) -> Response {
 
 fn log_out(caller: SignedIn<Text>, request: Request) -> Response {
   members.log_out(request, caller, database)
+}
+
+// This ends all of the caller's tokens, and adds a new one to the response.
+fn change_password(caller: SignedIn<Text>, request: Request) -> Response {
+  current = account.password_in(request, "old_password")
+  wanted = account.password_in(request, "new_password")
+
+  // A Password can't be compared, so it's also read as text. That only fails if it has a NUL, which
+  // no name does.
+  as_name = unicode.name_key(account.text_in(request, "new_password") catch _ { "" })
+  members.new_password(request, caller, current, wanted, database, (_, member) => {
+    // This is the one rule for a password that the library applies only at sign-up.
+    if as_name == unicode.name_key(member.name) {
+      fail error.bad_request("Choose a password that isn't your name.", code: "bad_password")
+    }
+
+    member.to_response()
+  })
 }

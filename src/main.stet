@@ -11,6 +11,7 @@
 // - A release changes, takes the wrong number or has a false report. `State.rules` refuses the
 //   first two, and reports.stet rules out the third.
 // - A submission takes someone over the quota. `State.rules` refuses that, by quota.stet's count.
+// - An old password or token outlasts a change of password. server/members ends both in one change.
 import cores
 import settings
 import system

@@ -751,6 +751,115 @@ test "a new password ends the old one and every earlier token, for good" with sc
   })
 }
 
+test "anyone who's signed in can change their password, and keeps their role and scenes"
+    with scenarios {
+  with_server(() => {
+    team = Team()
+    _ = team.submitted(design(galley))
+    people = [
+      (team.admin, "/people"),
+      (team.designer, "/scenes"),
+      (team.reviewer, "/queue"),
+      (sign_up("sam"), "/scenes"),
+    ]
+    for (person, list) in people {
+      shown = person.get(list)
+      reply = change_password(person, "{person.name} password", "a new password")
+      start([])  // ADMIN_PASSWORD still has the admin's old one.
+      expect as_user(person.name).with_login(reply).get(list).body == shown.body
+      expect try_login(person.name, "{person.name} password").status() == 401
+    }
+
+    expect team.custodian.get("/collections/test").status() == 200
+  })
+}
+
+test "a wrong old password, or a new one that sign-up refuses, changes nothing" with scenarios {
+  with_server(() => {
+    cy = hire(log_in("root"), "cy-the-custodian", "custodian")
+    password = "{cy.name} password"
+    wrong = change_password(cy, "a wrong guess", "a new password")
+    expect wrong.status() == 403 and wrong.text_at("error") == "bad_password"
+
+    unfit: List<Text> = ["", "short", "password", "xy".repeat(2_049), cy.name, " CY-the-Custodian "]
+    for wanted in unfit {
+      login = json.object().put("name", cy.name).put("password", wanted).finish()
+      expect anonymous().post("/join", login).status() == 400
+      expect change_password(cy, password, wanted).status() == 400
+    }
+
+    expect cy.post("/password", `{"new_password":"a new password"}`).status() == 400
+    expect change_password(anonymous(), password, "a new password").status() == 401
+    expect cy.get("/collections/test").status() == 200
+    expect try_login(cy.name, password).status() == 200
+    expect change_password(cy, password, "{cy.name}\u{0}").status() == 200
+  })
+}
+
+test "whatever fails, a thief who logs in as the password changes is left with no token"
+    with scenarios {
+  set_time_limit(5m)
+  with_server(() => {
+    cy = hire(log_in("root"), "cy", "custodian")
+    replies = simulate(() => tasks.map_index(3, i => {
+      if i == 0 { return change_password(cy, "cy password", "a new password") }
+      try_login("cy", "cy password")
+    }))
+
+    is_changed = try_login("cy", "a new password").status() == 200
+    expect try_login("cy", "cy password").status() == if is_changed { 401 } else { 200 }
+    if replies[0].end is :status(200) { expect is_changed }
+    if is_changed {
+      stolen =
+        replies[1..].filter(it => it.end is :status(200)).map(it => as_user("thief").with_login(it))
+      for earlier in stolen + [cy] { expect earlier.get("/collections/test").status() == 401 }
+    }
+  })
+}
+
+test "of two changes of a password at once, only one succeeds" with scenarios {
+  with_server(() => {
+    holders = [hire(log_in("root"), "cy", "custodian"), log_in("cy")]
+    replies = simulate(only: [], () => {
+      tasks.map_index(2, i => change_password(holders[i], "cy password", "new password {i}"))
+    })
+
+    expect replies.count(it => it.status() == 200) == 1
+    for i, reply in replies {
+      expect try_login("cy", "new password {i}").status()
+        == if reply.status() == 200 { 200 } else { 401 }
+    }
+  })
+}
+
+test "a request that's sent slowly doesn't outlast a change of password" with scenarios {
+  with_server(() => {
+    team = Team()
+    path = team.accepted(design(galley), "test")
+    (thief, colleague) = (log_in("cy"), hire(team.admin, "cal", "custodian"))
+    calls = [(thief, "GET", path), (thief, "POST", "/releases"), (colleague, "GET", path)]
+    statuses = tasks.map_index(4, i => {
+      if calls.get(i) is some((person, method, target)) {
+        return person.with_slow_body(10s).call(method, target, `{          }`).status()
+      }
+
+      wait(2s)
+      change_password(team.custodian, "cy password", "a new password").status()
+    })
+
+    // The library checks a token again after a slow body, and answers 503 if it has ended.
+    expect statuses == [503, 503, 200, 200]
+  })
+}
+
+// The searches below only try POST /password once they've seen a request for it. This one keeps the
+// same password, so that it still works when they repeat it.
+fn Team.after_password_request(self) -> Team {
+  password = "{@reviewer.name} password"
+  reply = change_password(@reviewer, password, password)
+  Team { ..self, reviewer: as_user(@reviewer.name).with_login(reply) }
+}
+
 fn try_to_judge(outsider: TestClient, path: Str) {
   _ = outsider.post("{path}/reject", `{"reason":"wrong_kind"}`)
   _ = outsider.post("{path}/decline", "")
@@ -761,7 +870,7 @@ fn try_to_judge(outsider: TestClient, path: Str) {
 test "no route tells an outsider that a scene joined the test collection" with scenarios {
   set_time_limit(5m)
   two_worlds.run(with_server, worlds => {
-    team = Team()
+    team = Team().after_password_request()
     _ = team.accepted(design(study), "practice")
     path = team.approved(design(galley))
     _ = worlds.secretly(
@@ -778,7 +887,7 @@ test "no route tells an outsider that a scene joined the test collection" with s
 test "a designer can't find out whether a guess at a secret room was right" with scenarios {
   set_time_limit(5m)
   two_worlds.run(with_server, worlds => {
-    team = Team()
+    team = Team().after_password_request()
     prober = Team { ..team, designer: hire(team.admin, "dan", "designer") }
     (guessed, other) = (team.approved(design(galley)), team.approved(design(study)))
     _ = worlds.secretly_either(
@@ -798,7 +907,7 @@ test "no route tells the admin, a person with no role or a former custodian of a
     with scenarios {
   set_time_limit(5m)
   two_worlds.run(with_server, worlds => {
-    team = Team()
+    team = Team().after_password_request()
     (dismissed, demoted) =
       (hire(team.admin, "cal", "custodian"), hire(team.admin, "cat", "custodian"))
     _ = team.accepted(design(study), "practice")
@@ -842,7 +951,7 @@ fn Team.hide_everywhere(self, grid: Grid) -> Reply {
 test "no route or notice depends on the layout of a scene whose review is over" with scenarios {
   set_time_limit(5m)
   two_worlds.run(with_server, worlds => {
-    team = Team()
+    team = Team().after_password_request()
     _ = worlds.secretly_either(
       owner: team.custodian,
       outsiders: [team.designer, team.reviewer, team.admin],
@@ -862,7 +971,7 @@ fn set_up_team(name: Str) -> Customer {
     designer: hire(admin, "{name}-d", "designer"),
     reviewer: hire(admin, "{name}-r", "reviewer"),
     custodian: hire(admin, "{name}-c", "custodian"),
-  }
+  }.after_password_request()
 
   _ = team.submitted(design(walled))
   _ = team.submitted(design(rotated_galley))
