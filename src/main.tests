@@ -860,6 +860,32 @@ fn Team.after_password_request(self) -> Team {
   Team { ..self, reviewer: as_user(@reviewer.name).with_login(reply) }
 }
 
+// The statuses that this person gets for listing people, giving sam a role and taking it away.
+fn try_admin_routes(person: TestClient) -> List<Int> {
+  replies = [
+    person.get("/people"),
+    appoint(person, "sam", "custodian"),
+    person.delete("/people/sam/role"),
+  ]
+  replies.map(it => it.status())
+}
+
+test "a new admin replaces the first for good, and the roles that were given stay" with scenarios {
+  with_server(() => {
+    (team, _) = (Team(), sign_up("sam"))
+    for name in ["root2", "root"] {
+      start(["ADMIN_NAME={name}", "ADMIN_PASSWORD={name} password"])
+      for replaced in [team.admin, log_in("root")] {
+        expect try_admin_routes(replaced) == [403, 403, 403]
+        expect replaced.get("/scenes").text_at("error") == "no_role"
+      }
+
+      expect try_admin_routes(log_in("root2")) == [200, 200, 204]
+      expect team.custodian.get("/collections/test").status() == 200
+    }
+  })
+}
+
 fn try_to_judge(outsider: TestClient, path: Str) {
   _ = outsider.post("{path}/reject", `{"reason":"wrong_kind"}`)
   _ = outsider.post("{path}/decline", "")
