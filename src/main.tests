@@ -886,6 +886,89 @@ test "a new admin replaces the first for good, and the roles that were given sta
   })
 }
 
+// Earlier builds added an admin without replacing any, so their data can have several.
+fn add_admin_as_before(_program: Str) -> u8 {
+  {
+    with saved_state.Store = database.open() {
+      members.add_admin_from_env("ADMIN_NAME", "ADMIN_PASSWORD", database, role: admin_rank)
+      database.close()
+    }
+  } catch _ {
+    return 1
+  }
+
+  0
+}
+
+fn with_two_admins(scenario: fn()) {
+  scenarios.run(main, autostart: false, other_programs: add_admin_as_before, () => {
+    for name in ["root", "ada"] {
+      variables = "ADMIN_NAME={name} ADMIN_PASSWORD='{name} password'"
+      expect run_command(variables, program: "earlier").exit_code == 0
+    }
+
+    start([])
+    scenario()
+  })
+}
+
+type AdminName = root | ada | bo | cam | dee
+data Start { name: AdminName?, has_fit_password: Bool }
+type Starts = List<Start> where it.size <= 6
+
+// After each start, the admins are those in the old data until one is added, and then just the
+// last.
+fn expect_admins_after(starts: [Start]) {
+  with_two_admins(() => {
+    _ = sign_up("sam")
+    var people: List<TestClient> = [
+      log_in("root"),
+      log_in("ada"),
+      hire(log_in("root"), "dee", "designer"),
+    ]
+    var admins: List<Text> = ["root", "ada"]
+    for next in starts {
+      name = next.name?.name else ""
+      password = if next.has_fit_password { "{name} password" } else { "short" }
+      start(["ADMIN_NAME={name}", "ADMIN_PASSWORD={password}"])
+      if name != "" and next.has_fit_password and people.all(it => it.name != name) {
+        people.push(log_in(name))
+        admins = [name]
+      }
+
+      for person in people {
+        expect try_admin_routes(person)
+          == if admins.has(person.name) { [200, 200, 204] } else { [403, 403, 403] }
+        expect person.get("/scenes").status() == if person.name == "dee" { 200 } else { 403 }
+      }
+    }
+  })
+}
+
+test "a start that adds an admin replaces all the others" (starts: Starts) with scenarios {
+  set_time_limit(5m)
+  expect_admins_after(starts)
+}
+
+test "only a start under a new name changes anyone's power" with scenarios {
+  names: List<AdminName?> = [:dee, none, :root, :bo, :dee, none, :ada, :cam, :bo]
+  expect_admins_after(names.map(name => Start { name, has_fit_password: true }))
+}
+
+test "whatever fails as an admin is replaced, there's just one afterward" with scenarios {
+  set_time_limit(5m)
+  with_server(() => {
+    root = log_in("root")
+    simulate(() => start(["ADMIN_NAME=ada", "ADMIN_PASSWORD=ada password"]))
+    login = try_login("ada", "ada password")
+    is_added = login.status() == 200
+    expect root.get("/people").status() == if is_added { 403 } else { 200 }
+    if is_added {
+      expect as_user("ada").with_login(login).get("/people").status() == 200
+    }
+  })
+}
+
 fn try_to_judge(outsider: TestClient, path: Str) {
   _ = outsider.post("{path}/reject", `{"reason":"wrong_kind"}`)
   _ = outsider.post("{path}/decline", "")

@@ -58,6 +58,10 @@ pub State is saved_state.Stored {
     kept_roles = tx.keeps_rule("only the admin sets roles, and never their own", set_by_admin)
     proved require kept_roles
 
+    none_promoted = tx.members.new_roles().all(it => it.role < admin_rank)
+    kept_ranks = tx.keeps_rule("no change makes a person an admin", none_promoted)
+    proved require kept_ranks
+
     in_order =
       scenes.all_changes(before.scenes, (_, was, now) => before.allows_step(tx.user_id, was, now))
     kept_order = tx.keeps_rule("a scene takes each step in turn, by the right person", in_order)

@@ -1,5 +1,6 @@
 // These tests break each rule in `State.rules` on purpose. The routes never do, so nothing else
 // would notice if a rule were weakened or removed.
+import server/members
 import ./floor { Cell }
 
 // Returns the name of the rule that `user_id` would break by making this edit.
@@ -17,6 +18,14 @@ test "only the admin sets roles, and never their own" {
   expect broken_rule(State {}, "dee", state => state.roles.put("cy", :custodian)) == rule
   expect broken_rule(State {}, "admin", state => state.roles.put("admin", :custodian)) == rule
   expect broken_rule(staffed(), "dee", state => state.roles.remove("cy")) == rule
+}
+
+test "no change makes a person an admin" {
+  var tx = saved_state.fake_tx("admin", Moment.epoch(), admin_rank)
+  person = members.add_account(edit tx, "pat", members.no_password(), database)
+  members.set_role(edit tx, person.id, admin_rank, members.allowed_by_app(), database)
+  saved_state.run_rules(State {}, State {}, edit tx)
+  expect tx.broken_rule.map(rule => "{rule.text()}") == "no change makes a person an admin"
 }
 
 const out_of_turn = "a scene takes each step in turn, by the right person"
