@@ -13,7 +13,7 @@
 - **Which kinds of room should a release have?** The spec names none, so there's a fixed list of eight, and a kind is missing from a collection that has no scene of it. Copies and deliberately unreachable scenes count, so one room can fill several kinds if the reviewers let it.
 - **Should there be a limit on all scenes together?** There's none. Every scene is kept in memory for good, and about 5,000 of the largest fill a 512 MB limit. A runaway script that nobody stops gets there in about 25 days at 200 a day, and custodians then get 507 when they accept or publish. Raising `STET_MEMORY` makes room. The alternative is to keep layouts on disk.
 - **Should a new password have to differ from the old one?** It needn't, since sign-up would accept it. Giving the same one ends every earlier token, but the password still works.
-- **What if a thief changes the admin's password?** An admin can't be removed, even after another is added, so they can always appoint a custodian.
+- **May a replaced admin be given a role?** Yes, like any ordinary person. "For good" is taken to mean that they're never an admin again.
 
 ## Rules that must always hold
 1. A room and its rotated or mirrored copy never land on opposite sides of the practice and test divide.
@@ -23,6 +23,7 @@
 5. Releases are numbered 1, 2, 3 and so on. Each has every scene accepted before it, never changes, and reports exactly how many scenes it has of each kind of room, and which kinds it lacks.
 6. No submission takes a person over the quota, even among simultaneous ones, and whether it's refused depends on no secret.
 7. Once a password is changed, neither the old one nor any earlier token works.
+8. A replaced admin can never again list people, or give or take a role.
 
 ## Other rules
 - Two rooms are the same if the same cells are free, after any rotation or mirroring, leaving out wholly blocked rows and columns at the edges. The sort of furniture, the start, the goal, the robot's width and the kind make no difference.
@@ -37,6 +38,8 @@
 - Once a scene's review is over, or it's been returned, not even its designer is shown its layout, unless it joins the practice collection. It may be a draft or a copy of a secret room.
 - Designers and reviewers don't get a release's test report, since its counts could show where a room went. For the same reason, a release with nothing new is allowed.
 - A person has one role at most, and a change of role applies at once. The admin can't hold one, but is trusted: they could give one to a second account of their own.
+- A replaced admin's password and tokens still work, as an ordinary person's.
+- Data from an earlier build may have several admins. They all keep their power until a start adds another.
 - Nobody can sign up under an email address, which is any name with an @ after its first character, since the service can't check whose it is. An older account with such a name can't be given a role, so its owner has to sign up again.
 - A new password follows sign-up's rules: it has 8 characters to 4,096 bytes, and is neither a common one nor the person's name. A refused change ends no token.
 - A read that began just before a change of password may still be answered, for a second or two. A write isn't saved.

@@ -45,6 +45,16 @@ send $cy POST /releases
 
 A grid is a rectangle of up to 256 by 256 cells: `.` is floor, `#` is wall, and `A` to `Z` are furniture. The robot is a square, `robot_width` cells across, that moves up, down, left and right. `start` and `goal` place its top left cell, counting from 0. The kinds are `kitchen`, `living_room`, `bedroom`, `bathroom`, `hallway`, `office`, `storeroom` and `workshop`.
 
+## If a password is stolen
+
+**Anyone's, the admin's too.** Log in, and send `POST /password` with a different password. That ends the old one and every token, the thief's included. Changing `ADMIN_PASSWORD` does nothing for an admin who has already been added.
+
+**If the thief changed it first,** have the admin take that account's role away, which applies at once. Then sign up under a new name, and have the admin give that the role. The old account keeps its scenes. The service takes the new one for another person, so don't use it to judge them.
+
+**If the admin is locked out or can't be trusted,** restart the server with a new `ADMIN_NAME` and its `ADMIN_PASSWORD`. Every earlier admin then becomes an ordinary person with no role, and is never an admin again. Check that the new admin can log in and list people, because a start that adds nobody changes nobody's power. That's so if the name is unset, was an admin's before or is someone else's, or if sign-up would refuse the password. Anyone can sign up, so choose a name that the thief won't guess.
+
+After any theft of the admin's password, go through `GET /people`, since the roles that the thief gave stay until they're taken away. A thief who was a custodian, or appointed one, may have read every test room.
+
 ## Routes
 
 | Route | Who | What it does |
@@ -78,6 +88,7 @@ All of these take the server library's word for sign-in and storage.
 - No two scenes in different collections have grids whose free cells are rotated or mirrored copies of each other. That compares whole grids, so a moved chair, or floor drawn outside the walls, makes a different room.
 - In every scene that wasn't returned, the robot fits at the start, and either has a route to the goal, or has none and that was declared. The reason saved with a returned scene is true of its layout, and it can never be accepted.
 - A scene is accepted only after a reviewer approved it, by a custodian, and neither is its designer or the other. Only the admin sets roles.
+- No request makes anyone an admin, so none restores one who was replaced. What a start of the server does to admins is only tested.
 - A new scene is dated when it's saved, and never leaves its designer with more scenes under 24 hours old than the quota allows.
 - Releases are numbered from 1 with no gap. Each has exactly the scenes that were accepted before it, and never changes. For both collections, its report has the true count of each kind, and calls a kind missing exactly when it has no such scene.
 
@@ -105,6 +116,7 @@ These stop at the methods of `State`, so a new method needs its own, and a route
 - That anyone who can sign up can be given a role, that one admin can't give another a role, and that logging out ends a token.
 - That `DAILY_SCENES` becomes the quota, that its refusal is a 429, and that a repeated submission doesn't count again.
 - That a change of password ends the old one and every earlier token, even during a login, another change or a crash, and that a refused one changes nothing.
+- That a start which adds an admin replaces all the others, even if it crashes, and that any other start changes nobody's power.
 - That no route leaks a secret as it's served, even by a page's cursor or a repeated request. Four scenarios try every route with and without a secret, and among their outsiders are designers, reviewers, the admin, a person with no role and former custodians.
 - That different rooms have different fingerprints, and that thicker outer walls don't disguise a room. Every room of up to 12 cells is tried, and some larger ones.
 - Malformed input, simultaneous requests, crashes and disk faults, and the largest rooms.

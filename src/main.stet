@@ -12,6 +12,8 @@
 //   first two, and reports.stet rules out the third.
 // - A submission takes someone over the quota. `State.rules` refuses that, by quota.stet's count.
 // - An old password or token outlasts a change of password. server/members ends both in one change.
+// - A replaced admin has any power. people.stet takes their rank in the change that adds the next
+//   one, and `State.rules` lets no change give it back.
 import cores
 import settings
 import system
@@ -26,6 +28,9 @@ import ./people
 import ./release_routes
 import ./scene_routes
 import ./state { admin_rank, database, default_quota, Quota }
+
+// Nobody who already has an account is made an admin.
+claim before members.set_role(_, _, rank, _, _) { rank < admin_rank }
 
 fn add_routes(edit router: http.Router<Text>) {
   accounts.add_routes(edit router)
@@ -63,7 +68,7 @@ fn main() {
       })
     }
 
-    members.add_admin_from_env("ADMIN_NAME", "ADMIN_PASSWORD", database, role: admin_rank)
+    people.install_admin()
     cores.each(config.core_count(port), _ => {
       http.serve(
         host,

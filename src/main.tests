@@ -40,9 +40,7 @@ test "only the admin hands out roles, and can't take one" with scenarios {
 }
 
 test "one admin can't give another a role" with scenarios {
-  with_server(() => {
-    kill()
-    start(["ADMIN_NAME=ada", "ADMIN_PASSWORD=ada password"])
+  with_two_admins(() => {
     expect appoint(log_in("ada"), "root", "custodian").text_at("error") == "is_admin"
   })
 }
@@ -883,6 +881,10 @@ test "a new admin replaces the first for good, and the roles that were given sta
       expect try_admin_routes(log_in("root2")) == [200, 200, 204]
       expect team.custodian.get("/collections/test").status() == 200
     }
+
+    expect appoint(log_in("root2"), "root", "designer").status() == 200
+    expect submit(team.admin, design(galley)).status() == 201
+    expect try_admin_routes(team.admin) == [403, 403, 403]
   })
 }
 

@@ -1,11 +1,28 @@
-// The admin's routes for giving people their roles.
+// Who the admin is, and their routes for giving people roles.
 import error
 import json { Json }
 import server/http { Request, Response, Staff }
 import server/members { Member }
-import server/saved_state { Tx }
+import server/saved_state { Draft, Tx }
 import server/verbs { Verbs }
 import ./state { admin_rank, database, Paging, Role }
+
+// Adds an admin if ADMIN_NAME is a new name. The earlier ones lose their rank in the same change,
+// so a crash can't leave both in power, or neither.
+pub fn install_admin() {
+  members.add_admin_from_env_with(
+    "ADMIN_NAME",
+    "ADMIN_PASSWORD",
+    database,
+    role: admin_rank,
+    (Draft { tx, .. }, added) => {
+      earlier = tx.members.list().items.filter(it => it.role >= admin_rank and it.id != added.id)
+      for admin in earlier {
+        members.set_role(edit tx, admin.id, role: 0, members.allowed_by_app(), database)
+      }
+    },
+  )
+}
 
 pub fn add_routes(edit router: http.Router<Text>) {
   router.read("GET /people", list)

@@ -58,9 +58,9 @@ pub State is saved_state.Stored {
     kept_roles = tx.keeps_rule("only the admin sets roles, and never their own", set_by_admin)
     proved require kept_roles
 
+    // A proof doesn't know that `new_roles` starts empty, so main.stet's claim proves this one.
     none_promoted = tx.members.new_roles().all(it => it.role < admin_rank)
-    kept_ranks = tx.keeps_rule("no change makes a person an admin", none_promoted)
-    proved require kept_ranks
+    tx.guard_rule("no change makes a person an admin", none_promoted)
 
     in_order =
       scenes.all_changes(before.scenes, (_, was, now) => before.allows_step(tx.user_id, was, now))
