@@ -1,16 +1,10 @@
 # Notes
 
 ## Open questions about the spec
-- **Who chooses between practice and test?** The custodian does, after the review. If designers chose, they and the reviewers would know which rooms are secret.
-- **Should a copy of a secret room be refused as it's submitted?** It isn't, since that refusal would tell its designer that the layout in their hands is a secret one. It's reviewed like any other scene. The custodian is shown the match, and can only put the scene in the test collection or decline it, with the notice that every declined scene gets.
-- **May designers learn that their room became a test room?** The service doesn't tell them: the scene stays `approved`. Its designer and its reviewers have seen the room, though, and may guess when it never turns up in practice.
-- **Must response times hide secrets too?** They don't quite. A designer's own test scene, or a copy of one, takes some tens of nanoseconds longer to show than another approved scene. That can be measured with half a million requests from the same machine. A limit on each person's reads would make it impractical.
 - **Is a room with one chair moved still the same room?** Not here. Only exact copies are matched, so a near copy can land on the other side unless the custodian notices it. The alternative is to warn the custodian of close matches.
 - **Is floor outside a room's walls part of the room?** It is here. So if a walled test room is rotated and drawn with a border of `.`, it counts as new, and can join practice. Ignoring such floor needs a rule for what's outside, since a room needn't have walls, and new fingerprints for the saved scenes.
 - **Which "existing" rooms is a new one compared with?** Only accepted ones. So a custodian who picks a test room isn't told that another designer has a copy that's waiting or was turned down.
-- **Are a test scene's title and kind secret?** No, only its layout and its collection. Its designer and the reviewers are still shown them, and a title is the designer's own words, so it could describe the room.
 - **Can an accepted scene be withdrawn,** say after a leak? Not yet. Every decision is final.
-- **Which kinds of room should a release have?** The spec names none, so there's a fixed list of eight, and a kind is missing from a collection that has no scene of it. Copies and deliberately unreachable scenes count, so one room can fill several kinds if the reviewers let it.
 - **Should there be a limit on all scenes together?** There's none. Every scene is kept in memory for good, and about 5,000 of the largest fill a 512 MB limit. A runaway script that nobody stops gets there in about 25 days at 200 a day, and custodians then get 507 when they accept or publish. Raising `STET_MEMORY` makes room. The alternative is to keep layouts on disk.
 - **Should a new password have to differ from the old one?** It needn't, since sign-up would accept it. Giving the same one ends every earlier token, but the password still works.
 - **May a replaced admin be given a role?** Yes, like any ordinary person. "For good" is taken to mean that they're never an admin again.
@@ -26,6 +20,14 @@
 8. A replaced admin can never again list people, or give or take a role.
 
 ## Other rules
+The owner has decided these:
+- The custodian chooses the collection, after the review.
+- A copy of a secret room isn't refused on submission, since that would tell its designer that the room is secret. The custodian is shown the match, and can only put the scene in the test collection or decline it.
+- To outsiders a test scene stays `approved`, with its title and kind.
+- Response times needn't hide secrets. A test scene, or a copy of one, takes some tens of nanoseconds longer to show.
+- There are eight fixed kinds, and one is missing from a collection that has no scene of it. Reports count scenes, including copies and deliberately unreachable ones.
+
+These hold too:
 - Two rooms are the same if the same cells are free, after any rotation or mirroring, leaving out wholly blocked rows and columns at the edges. The sort of furniture, the start, the goal, the robot's width and the kind make no difference.
 - A room belongs to the collection that accepts it first. That collection may take more scenes with the same room, as for another task.
 - A scene is also returned if the robot doesn't fit at the start, whatever was declared, or if its goal was declared unreachable and can be reached. A start or a goal outside the grid gets 400.
