@@ -25,10 +25,6 @@ proof fn one_scene_counts_once(before: State, after: State, id: Text, person: St
   claim after.quota_used(person, now) <= before.quota_used(person, now) + 1
 
   (earlier, later) = (before.counted_scenes(person, now), after.counted_scenes(person, now))
-  prove every key: Text {
-    if later.has(key) { earlier.has(key) or key == id }
-  }
-
   pigeonhole(later.keys(), key => key, earlier.keys() + [id])
 }
 
@@ -40,9 +36,7 @@ fn State.has_used_at_most(self, person: Str, now: Moment, most: Int) -> Bool {
 
   // A proof knows which keys an index's walk has, but not its `count`, or that none comes twice.
   recent = Set.of(@recent_scenes(person, now))
-  spec counted = @counted_scenes(person, now)
-  prove every id: Text { counted.has(id) == recent.has(id) }
-  proof same_size(counted, recent)
+  proof same_size(@counted_scenes(person, now), recent)
   recent.size <= most
 }
 

@@ -105,7 +105,6 @@ proof fn quota_used_is_no_secret(one: State, other: State, person: Str, now: Mom
 
   if one.looks_like(other) {
     (ours, theirs) = (one.counted_scenes(person, now), other.counted_scenes(person, now))
-    prove every id: Text { ours.has(id) == theirs.has(id) }
     pigeonhole(ours.keys(), id => id, theirs.keys())
     pigeonhole(theirs.keys(), id => id, ours.keys())
   }
