@@ -44,5 +44,6 @@ These hold too:
 - Data from an earlier build may have several admins. They all keep their power until a start adds another.
 - Nobody can sign up under an email address, which is any name with an @ after its first character, since the service can't check whose it is. An older account with such a name can't be given a role, so its owner has to sign up again.
 - A new password follows sign-up's rules: it has 8 characters to 4,096 bytes, and is neither a common one nor the person's name. A refused change ends no token.
+- After several wrong old passwords, a person's next tries wait, or get 429.
 - A read that began just before a change of password may still be answered, for a second or two. A write isn't saved.
 - Accounts can't be deleted.

@@ -49,7 +49,7 @@ A grid is a rectangle of up to 256 by 256 cells: `.` is floor, `#` is wall, and 
 
 **Anyone's, the admin's too.** Log in, and send `POST /password` with a different password. That ends the old one and every token, the thief's included. Changing `ADMIN_PASSWORD` does nothing for an admin who has already been added.
 
-**If the thief changed it first,** have the admin take that account's role away, which applies at once. Then sign up under a new name, and have the admin give that the role. The old account keeps its scenes. The service takes the new one for another person, so don't use it to judge them.
+**If the thief changed it first, or blocks the change with wrong guesses,** have the admin take that account's role away, which applies at once. Then sign up under a new name, and have the admin give that the role. The old account keeps its scenes. The service takes the new one for another person, so don't use it to judge them.
 
 **If the admin is locked out or can't be trusted,** restart the server with a new `ADMIN_NAME` and its `ADMIN_PASSWORD`. Every earlier admin then becomes an ordinary person with no role, and is never an admin again. Check that the new admin can log in and list people, because a start that adds nobody changes nobody's power. That's so if the name is unset, was an admin's before or is someone else's, or if sign-up would refuse the password. Anyone can sign up, so choose a name that the thief won't guess.
 

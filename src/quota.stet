@@ -31,7 +31,7 @@ proof fn one_scene_counts_once(before: State, after: State, id: Text, person: St
 fn State.has_used_at_most(self, person: Str, now: Moment, most: Int) -> Bool {
   claim result == (@quota_used(person, now) <= most)
 
-  // The walk takes time for each scene that counts, so this spares a quota that's out of reach.
+  // Counting visits each recent scene, so skip it when the quota is too large to have been reached.
   if @scenes.size() <= most { return true }
 
   // A proof knows which keys an index's walk has, but not its `count`, or that none comes twice.
