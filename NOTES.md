@@ -1,13 +1,7 @@
 # Notes
 
 ## Open questions about the spec
-- **Is a room with one chair moved still the same room?** Not here. Only exact copies are matched, so a near copy can land on the other side unless the custodian notices it. The alternative is to warn the custodian of close matches.
-- **Is floor outside a room's walls part of the room?** It is here. So if a walled test room is rotated and drawn with a border of `.`, it counts as new, and can join practice. Ignoring such floor needs a rule for what's outside, since a room needn't have walls, and new fingerprints for the saved scenes.
-- **Which "existing" rooms is a new one compared with?** Only accepted ones. So a custodian who picks a test room isn't told that another designer has a copy that's waiting or was turned down.
-- **Can an accepted scene be withdrawn,** say after a leak? Not yet. Every decision is final.
-- **Should there be a limit on all scenes together?** There's none. Every scene is kept in memory for good, and about 5,000 of the largest fill a 512 MB limit. A runaway script that nobody stops gets there in about 25 days at 200 a day, and custodians then get 507 when they accept or publish. Raising `STET_MEMORY` makes room. The alternative is to keep layouts on disk.
-- **Should a new password have to differ from the old one?** It needn't, since sign-up would accept it. Giving the same one ends every earlier token, but the password still works.
-- **May a replaced admin be given a role?** Yes, like any ordinary person. "For good" is taken to mean that they're never an admin again.
+- **Does a start or a goal that's on furniture or a wall open the floor beside it?** Not here, since a step from it isn't over floor. So a scene with both blocked has no plan, and is only like the scenes that have the same room.
 
 ## Rules that must always hold
 1. A room and its rotated or mirrored copy never land on opposite sides of the practice and test divide.
@@ -18,6 +12,9 @@
 6. No submission takes a person over the quota, even among simultaneous ones, and whether it's refused depends on no secret.
 7. Once a password is changed, neither the old one nor any earlier token works.
 8. A replaced admin can never again list people, or give or take a role.
+9. No scene joins a collection while the other has a look-alike of it, even when custodians act at once.
+10. Likeness is the same in both directions, and rotating or mirroring a plan doesn't change it.
+11. Only a custodian is ever told a likeness, and no reply to anyone else depends on one.
 
 ## Other rules
 The owner has decided these:
@@ -26,10 +23,15 @@ The owner has decided these:
 - To outsiders a test scene stays `approved`, with its title and kind.
 - Response times needn't hide secrets. A test scene, or a copy of one, takes some tens of nanoseconds longer to show.
 - There are eight fixed kinds, and one is missing from a collection that has no scene of it. Reports count scenes, including copies and deliberately unreachable ones.
+- Look-alikes that an earlier build put on opposite sides stay there, and in releases.
+- There's no limit on all scenes together, and an accepted scene can't be withdrawn.
+- A new password that's the same as the old one gets 400, unless the old one is wrong, which gets 403.
+- A replaced admin may be given a role.
 
 These hold too:
 - Two rooms are the same if the same cells are free, after any rotation or mirroring, leaving out wholly blocked rows and columns at the edges. The sort of furniture, the start, the goal, the robot's width and the kind make no difference.
-- A room belongs to the collection that accepts it first. That collection may take more scenes with the same room, as for another task.
+- A room belongs to the collection that accepts it first. That collection may take more scenes with the same room, as for another task, unless the other has a look-alike of them.
+- Every other refusal to accept a scene, including `crosses_divide`, comes before `too_similar`.
 - A scene is also returned if the robot doesn't fit at the start, whatever was declared, or if its goal was declared unreachable and can be reached. A start or a goal outside the grid gets 400.
 - Every saved scene counts toward its designer's quota, even a returned one, until exactly 24 hours after its `submitted_at`, by the server's clock. Neither a restart nor a change of role resets the count. A refused submission doesn't count, and a 400 or a 403 comes before the quota's 429.
 - Repeating a saved submission with its `Idempotency-Key` works even at the quota, and doesn't count again.
@@ -43,7 +45,7 @@ These hold too:
 - A replaced admin's password and tokens still work, as an ordinary person's.
 - Data from an earlier build may have several admins. They all keep their power until a start adds another.
 - Nobody can sign up under an email address, which is any name with an @ after its first character, since the service can't check whose it is. An older account with such a name can't be given a role, so its owner has to sign up again.
-- A new password follows sign-up's rules: it has 8 characters to 4,096 bytes, and is neither a common one nor the person's name. A refused change ends no token.
+- A new password follows sign-up's rules: it has 8 characters to 4,096 bytes, and is neither a common one nor the person's name. Two ways to encode the same accented letter make the same password, as they do at login. A refused change ends no token.
 - After several wrong old passwords, a person's next tries wait, or get 429.
 - A read that began just before a change of password may still be answered, for a second or two. A write isn't saved.
 - Accounts can't be deleted.
