@@ -1,6 +1,7 @@
 // Signing up, logging in and out, and changing a password. Accounts aren't deleted, since scenes
 // record who handled them.
 import error
+import json
 import unicode
 import server/account
 import server/http { Anyone, NoLimit, Request, Response, SignedIn }
@@ -39,18 +40,42 @@ fn log_out(caller: SignedIn<Text>, request: Request) -> Response {
   members.log_out(request, caller, database)
 }
 
+data PasswordTexts is http.Form { old_password: Text, new_password: Text }
+
+// A Password can't be compared, so these are also read as text. `account.text_in` won't do, since
+// it refuses a NUL, which a password may have.
+fn PasswordTexts.read(
+  form: http.Later<PasswordTexts>,
+  body: http.Later<json.Doc>,
+) -> PasswordTexts {
+  fields = body.read() catch _ { return form.read() }
+  PasswordTexts {
+    old_password: fields.at("old_password").text(),
+    new_password: fields.at("new_password").text(),
+  }
+}
+
 // This ends all of the caller's tokens, and adds a new one to the response.
-fn change_password(caller: SignedIn<Text>, request: Request) -> Response {
+fn change_password(
+  caller: SignedIn<Text>,
+  request: Request,
+  form: http.Later<PasswordTexts>,
+  body: http.Later<json.Doc>,
+) -> Response {
   current = account.password_in(request, "old_password")
   wanted = account.password_in(request, "new_password")
+  PasswordTexts { old_password, new_password } = PasswordTexts.read(form, body)
 
-  // A Password can't be compared, so it's also read as text. That only fails if it has a NUL, which
-  // no name does.
-  as_name = unicode.name_key(account.text_in(request, "new_password") catch _ { "" })
+  // The function only runs once the old password has been found right.
   members.new_password(request, caller, current, wanted, database, (_, member) => {
     // This is the one rule for a password that the library applies only at sign-up.
-    if as_name == unicode.name_key(member.name) {
+    if unicode.name_key(new_password) == unicode.name_key(member.name) {
       fail error.bad_request("Choose a password that isn't your name.", code: "bad_password")
+    }
+
+    // The library hashes a password's NFC form.
+    if unicode.nfc(new_password) == unicode.nfc(old_password) {
+      fail error.bad_request("Choose a password that isn't your old one.", code: "bad_password")
     }
 
     member.to_response()

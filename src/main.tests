@@ -794,6 +794,31 @@ test "a wrong old password, or a new one that sign-up refuses, changes nothing" 
   })
 }
 
+test "a new password that's the same as the old one is refused, and ends no token" with scenarios {
+  with_server(() => {
+    cy = Team().custodian
+    expect change_password(cy, "cy password", "cy password").status() == 400
+    expect cy.get("/collections/test").status() == 200
+
+    wrong = change_password(cy, "a wrong guess", "a wrong guess")
+    expect wrong.status() == 403 and wrong.text_at("error") == "bad_password"
+  })
+}
+
+test "the old password is recognized in a form, with a NUL, or with an accent encoded another way"
+    with scenarios {
+  (current, wanted) =
+    each(("the caf\u{e9} key", "the cafe\u{301} key"), ("with a \u{0} in it", "with a \u{0} in it"))
+  with_server(() => {
+    cy = as_user("cy").with_login(change_password(sign_up("cy"), "cy password", current))
+    expect change_password(cy, current, wanted).status() == 400
+
+    form = "old_password={current.percent_encode()}&new_password={wanted.percent_encode()}"
+    expect cy.post("/password", form, :form).status() == 400
+    expect cy.post("/password", "{form}2", :form).status() == 200
+  })
+}
+
 test "whatever fails, a thief who logs in as the password changes is left with no token"
     with scenarios {
   set_time_limit(5m)
@@ -850,11 +875,12 @@ test "a request that's sent slowly doesn't outlast a change of password" with sc
   })
 }
 
-// The searches below only try POST /password once they've seen a request for it. This one keeps the
-// same password, so that it still works when they repeat it.
+// The searches below only try POST /password once they've seen a request for it. This changes the
+// password and changes it back, so that the first request still works when they repeat it.
 fn Team.after_password_request(self) -> Team {
   password = "{@reviewer.name} password"
-  reply = change_password(@reviewer, password, password)
+  changed = change_password(@reviewer, password, "a new password")
+  reply = change_password(as_user(@reviewer.name).with_login(changed), "a new password", password)
   Team { ..self, reviewer: as_user(@reviewer.name).with_login(reply) }
 }
 
