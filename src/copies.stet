@@ -81,9 +81,9 @@ proof fn mirrored_copy_is_recognized(original: Floor, other: Floor) {
 }
 
 // One of the eight ways to rotate or mirror a grid: flip it, and then swap its axes.
-data Turn { flips_rows: Bool, flips_columns: Bool, swaps_axes: Bool }
+pub data Turn { flips_rows: Bool, flips_columns: Bool, swaps_axes: Bool }
 
-const all_turns: List<Turn> = List.filled_by(8, i => Turn {
+pub const all_turns: List<Turn> = List.filled_by(8, i => Turn {
   flips_rows: i % 2 == 1,
   flips_columns: i % 4 >= 2,
   swaps_axes: i >= 4,
