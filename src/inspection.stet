@@ -2,6 +2,7 @@
 import json { Json }
 import ./copies
 import ./floor { Cell, Floor, Grid }
+import ./plan { Plan, plan_of }
 import ./reach { RobotWidth, fits, has_route }
 import ./scene { Fault, Kind, Title }
 
@@ -11,6 +12,8 @@ pub data Layout is Json { grid: Grid, start: Cell, goal: Cell, robot_width: Robo
     is_inside(grid, goal), "must have its goal inside the grid"
 
 fn is_inside(grid: Grid, cell: Cell) -> Bool { cell.row < grid.size and cell.column < grid[0].size }
+
+pub fn Layout.plan(self) -> Plan? { plan_of(Floor.of(@grid), @start, @goal) }
 
 pub data Design is Json {
   title: Title,

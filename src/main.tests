@@ -11,6 +11,7 @@ import server/scenarios {
 import server/two_worlds
 import ./floor { Cell, Grid }
 import ./inspection { Design, Layout }
+import ./rooms { divided_a, mirrored, quarter_turned, scene_a, scene_m, variants_of_a, without }
 import ./scene { Flaw, Kind }
 
 fn with_server(scenario: fn()) {
@@ -452,6 +453,82 @@ test "queues and collections list just their own scenes, to those who may see th
       expect listed(person.get("/collections/practice")) == [open]
       expect person.get("/collections/test").status() == 403
     }
+  })
+}
+
+fn design_of(layout: Layout) -> Design {
+  Design {
+    title: "A room",
+    kind: :kitchen,
+    layout,
+    deliberately_unreachable: layout == divided_a(),
+  }
+}
+
+// The path and the likeness of each scene on a page.
+fn likenesses(page: Reply) -> List<(Text, Int)> {
+  paths = listed(page)
+  List.filled_by(paths.size, i => (paths[i], page.int_at("scenes.{i}.likeness")))
+}
+
+fn Team.similar(self, path: Str) -> List<(Text, Int)> {
+  likenesses(@custodian.get("{path}/similar"))
+}
+
+test "a similar scene is listed as in any other list, with its likeness" with scenarios {
+  with_server(() => {
+    team = Team()
+    a = team.accepted(design_of(scene_a), "test")
+    m = team.approved(design_of(quarter_turned(scene_m())))
+    page = team.custodian.get("{m}/similar")
+    entry = team.custodian.get("/collections/test").json_at("scenes.0")
+    expect page.body == `{"scenes":[` + entry.trim_suffix("}") + `,"likeness":84}]}`
+    expect page.text_at("scenes.0.status") == "accepted"
+    expect page.text_at("scenes.0.collection") == "test" and not page.contains("layout")
+    expect team.similar(a) == [(m, 84)]
+  })
+}
+
+test "similar scenes of any status are listed in pages, oldest first" with scenarios {
+  with_server(() => {
+    team = Team()
+    on_table = Cell { row: 0, column: 0 }
+    a = team.approved(design_of(scene_a))
+    layouts = [
+      Layout { ..scene_m(), goal: on_table },
+      scene_m(),
+      Layout { ..scene_a, start: on_table, goal: on_table },
+      Layout { ..scene_m(), start: on_table, goal: on_table },
+      mirrored(scene_a),
+    ]
+    paths = layouts.map(layout => team.submitted(design_of(layout)))
+    _ = team.reviewer.post("{paths[1]}/reject", `{"reason":"wrong_kind"}`)
+    expect paths.map(path => team.custodian.get(path).text_at("status"))
+      == ["returned", "rejected", "returned", "returned", "in_review"]
+
+    first = team.custodian.get("{a}/similar?limit=3")
+    second = team.custodian.get("{a}/similar?limit=3&from={first.text_at("next")}")
+    expect likenesses(first) == [(paths[0], 84), (paths[1], 84), (paths[2], 100)]
+    expect likenesses(second) == [(paths[4], 100)] and not second.contains("next")
+
+    // A scene with no plan is only like those that have the same room.
+    expect team.similar(paths[2]) == [(a, 100), (paths[4], 100)]
+    expect accept(team.custodian, a, "test").status() == 200
+  })
+}
+
+test "only a custodian may list similar scenes, and others can't tell whether the id is known"
+    with scenarios {
+  with_server(() => {
+    team = Team()
+    list = "{team.approved(design_of(scene_a))}/similar"
+    for person in [team.designer, team.reviewer, team.admin, sign_up("sam")] {
+      (known, unknown) = (person.get(list), person.get("/scenes/none/similar"))
+      expect known.status() == 403 and unknown.status() == 403 and known.body == unknown.body
+    }
+
+    expect team.custodian.get("/scenes/none/similar").status() == 404
+    expect anonymous().get(list).status() == 401
   })
 }
 

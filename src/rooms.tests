@@ -10,7 +10,9 @@ pub const scene_a = Layout {
 }
 
 // It's A with its chair moved.
-pub fn scene_m() -> Layout { painted(without(scene_a, "C"), 'C', (r, c) => r == 3 and c == 6) }
+pub fn scene_m() -> Layout {
+  painted(without(scene_a, "C"), 'C', (r, c) => r == 3 and c == 6)
+}
 
 fn redrawn(
   layout: Layout,

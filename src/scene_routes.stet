@@ -6,13 +6,14 @@ import server/http { Created, Reply, Request, Response, SignedIn }
 import server/verbs { Verbs }
 import ./inspection { Design, inspect }
 import ./scene { Collection, Flaw }
-import ./state { database, Paging, ScenePage, SceneView }
+import ./state { database, Paging, ScenePage, SceneView, SimilarPage }
 
 pub fn add_routes(edit router: http.Router<Text>) {
   // The largest grid alone takes 64 KiB.
   // allow(mass-assignment): the designer chooses all of a Layout.
   router.with(http.Options { max_body: 128 << 10 }, group => group.write("POST /scenes", submit))
   router.read("GET /scenes/:id", show)
+  router.read("GET /scenes/:id/similar", list_similar)
   router.read("GET /scenes", list_own)
   router.read("GET /queue", list_queue)
   router.read("GET /collections/:collection", list_collection)
@@ -38,6 +39,10 @@ fn submit(caller: SignedIn<Text>, request: Request, design: Design) -> Response 
 
 fn show(caller: SignedIn<Text>, request: Request, id: Str) -> SceneView {
   database.read(request, state => error.found(state.show_scene(state.viewer(caller.id), id)))
+}
+
+fn list_similar(caller: SignedIn<Text>, request: Request, id: Str, paging: Paging) -> SimilarPage {
+  database.read(request, state => state.similar(state.viewer(caller.id), id, paging))
 }
 
 fn list_own(caller: SignedIn<Text>, request: Request, paging: Paging) -> ScenePage {

@@ -1,5 +1,5 @@
 // The stored data, and the rules that every change to it follows.
-part access, admission, divide, listings, quota, releases, reports, secrecy, valid
+part access, admission, divide, listings, look_alikes, quota, releases, reports, secrecy, valid
 
 import server/saved_state { Tx }
 import server/store
@@ -17,10 +17,12 @@ pub data SceneIndexes {
   status: store.Index<(Text, Moment)>,
   collection: store.Index<(Text, Int, Moment)>,
   kind: store.Index<(Text, Text)>,
+  submitted_at: store.Index<Moment>,
 }
 
 pub SceneIndexes is store.Indexes<Text, Scene> {
   fn add_keys(edit self, _id: Text, scene: Scene) {
+    @submitted_at.add(scene.submitted_at)
     @designer.add((scene.designer, scene.submitted_at))
     @status.add((scene.stage.status().name, scene.submitted_at))
     if scene.stage is :accepted(collection, first_release) {
