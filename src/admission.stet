@@ -85,11 +85,19 @@ pub fn State.accept(edit self, tx: Tx, id: Str, collection: Collection) -> Scene
 
   viewer = @viewer(tx.user_id)
   var scene = @scene_to_place(viewer, id)
-  match @rooms.get(scene.fingerprint) {
-    none => @rooms.insert(scene.fingerprint, KnownRoom { collection, first_scene: id })
-    some(known) => if known.collection != collection {
-      fail error.conflict("A copy of this room is in the other collection.", code: "crosses_divide")
-    }
+  if @rooms.get(scene.fingerprint) is some(known) and known.collection != collection {
+    fail error.conflict("A copy of this room is in the other collection.", code: "crosses_divide")
+  }
+
+  if @finds_look_alike(id, scene, collection.other()) {
+    fail error.conflict(
+      "A look-alike of this room is in the other collection.",
+      code: "too_similar",
+    )
+  }
+
+  if not @rooms.has(scene.fingerprint) {
+    @rooms.insert(scene.fingerprint, KnownRoom { collection, first_scene: id })
   }
 
   scene.stage = :accepted(collection, @next_release())

@@ -6,6 +6,7 @@ import ./likeness { Likeness, Stencil }
 import ./plan { Plan }
 
 const least_listed = 50
+const least_look_alike = 60
 
 fn State.plan(self, id: Str) -> Plan? {
   layout = try @layouts.get(id)
@@ -24,6 +25,13 @@ fn State.compare(self, subject: Subject, id: Str, scene: Scene) -> Likeness {
   stencil = subject.stencil else return 0
   other = @plan(id) else return 0
   stencil.likeness(other)
+}
+
+// Whether the collection has a look-alike of this scene, released or not.
+fn State.finds_look_alike(self, id: Str, scene: Scene, collection: Collection) -> Bool {
+  subject = @subject(id, scene)
+  accepted = @scenes.all_by(it => it.collection).under(collection.name).to_list()
+  accepted.any(((other_id, other)) => @compare(subject, other_id, other) >= least_look_alike)
 }
 
 // No other reply has a field for a likeness.

@@ -532,6 +532,79 @@ test "only a custodian may list similar scenes, and others can't tell whether th
   })
 }
 
+test "a look-alike can only join the collection that the room is in" with scenarios {
+  with_server(() => {
+    team = Team()
+    _ = team.accepted(design_of(scene_a), "test")
+    m = team.approved(design_of(quarter_turned(scene_m())))
+    for _ in 0..2 {
+      refused = accept(team.custodian, m, "practice")
+      expect refused.status() == 409 and refused.text_at("error") == "too_similar"
+      expect refused.text_at("message") == "A look-alike of this room is in the other collection."
+      expect team.custodian.get(m).text_at("status") == "approved"
+      kill()
+      start([])
+    }
+
+    expect accept(team.custodian, m, "test").status() == 200
+    mirror_image = team.approved(design_of(mirrored(scene_a)))
+    expect accept(team.custodian, mirror_image, "practice").text_at("error") == "crosses_divide"
+  })
+}
+
+test "a likeness of 60 keeps a scene out of the other collection, and one of 50 is listed"
+    with scenarios {
+  (home, other) = each(("practice", "test"), ("test", "practice"))
+  with_server(() => {
+    team = Team()
+    a = team.accepted(design_of(scene_a), home)
+    var similar = List<(Text, Int)>()
+    for (layout, likeness) in variants_of_a() {
+      path = team.approved(design_of(layout))
+      reply = accept(team.custodian, path, other)
+      if likeness >= 60 {
+        expect reply.status() == 409 and reply.text_at("error") == "too_similar"
+      } else {
+        expect reply.status() == 200
+      }
+
+      if likeness >= 50 { similar.push((path, likeness)) }
+    }
+
+    expect team.similar(a) == similar
+  })
+}
+
+test "a scene with look-alikes on both sides can only be declined" with scenarios {
+  with_server(() => {
+    team = Team()
+    a = team.accepted(design_of(scene_a), "test")
+    bare = team.accepted(design_of(without(scene_a, "SC")), "practice")
+    between = team.approved(design_of(without(scene_a, "C")))
+    expect team.similar(between) == [(a, 91), (bare, 63)]
+    for collection in ["practice", "test"] {
+      expect accept(team.custodian, between, collection).text_at("error") == "too_similar"
+    }
+
+    expect team.custodian.post("{between}/decline", "").status() == 200
+  })
+}
+
+test "when two custodians send look-alikes to opposite sides at once, only one succeeds"
+    with scenarios {
+  with_server(() => {
+    team = Team()
+    custodians = [team.custodian, hire(team.admin, "cal", "custodian")]
+    paths = [team.approved(design_of(scene_a)), team.approved(design_of(scene_m()))]
+    replies = simulate(only: [], () => {
+      tasks.map_index(2, i => accept(custodians[i], paths[i], ["test", "practice"][i]))
+    })
+
+    expect replies.any(it => it.status() == 200)
+    expect replies.any(it => it.status() == 409 and it.text_at("error") == "too_similar")
+  })
+}
+
 fn Team.publish(self) -> Reply { @custodian.post("/releases", "") }
 
 test "a release has every scene accepted before it, reports what's missing, and never changes"

@@ -24,6 +24,10 @@ pub table Flaw          | message: Str {
 pub type Collection = practice | test
 pub Collection is Json
 
+pub fn Collection.other(self) -> Collection {
+  if self is :practice { :test } else { :practice }
+}
+
 pub type Stage =
   | returned(Fault)
   | in_review

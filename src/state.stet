@@ -91,6 +91,15 @@ pub State is saved_state.Stored {
     kept_divide = tx.keeps_rule("a room and its copies are on one side of the divide", on_one_side)
     proved require kept_divide
 
+    kept_apart = scenes.all_changes(before.scenes, (id, _, now) => {
+      scene = now else return true
+      collection = scene.stage.collection() else return true
+      not after.finds_look_alike(id, scene, collection.other())
+    })
+
+    kept_unlike = tx.keeps_rule("no scene is accepted across from a look-alike", kept_apart)
+    proved require kept_unlike
+
     numbered = releases.all_changes(before.releases, (number, was, _) => {
       was is none
         and number == before.releases.size() + 1

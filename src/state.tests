@@ -2,6 +2,7 @@
 // would notice if a rule were weakened or removed.
 import server/members
 import ./floor { Cell }
+import ./rooms as samples
 
 // Returns the name of the rule that `user_id` would break by making this edit.
 fn broken_rule(before: State, user_id: Str, make_edit: fn(edit State)) -> Text? {
@@ -181,6 +182,29 @@ test "a room and its copies are on one side of the divide" {
   expect rule_against(before, "cy", placed_by("cy", :accepted(:test, 1))) is none
   expect rule_against(before, "cy", placed_by("cy", :accepted(:practice, 1))) == rule
   expect broken_rule(before, "cy", state => state.rooms.remove("galley")) == rule
+}
+
+test "no scene is accepted across from a look-alike" {
+  rule = "no scene is accepted across from a look-alike"
+  var before = holding(approved)
+  before.layouts.put("s", samples.scene_a)
+  before.layouts.put("m", samples.scene_m())
+  before.rooms.put("galley", KnownRoom { collection: :practice, first_scene: "s" })
+  before.rooms.put("moved", KnownRoom { collection: :test, first_scene: "m" })
+  joining = placed_by("cy", :accepted(:practice, 1))
+  for stage in stages {
+    before.scenes.put("m", Scene { ..approved, fingerprint: "moved", stage })
+    broken = rule_against(before, "cy", joining)
+    if stage is :accepted(:test, _) { expect broken == rule } else { expect broken is none }
+  }
+
+  before.scenes.put("m", Scene { ..approved, fingerprint: "moved" })
+  both_at_once = broken_rule(before, "cy", state => {
+    state.scenes.put("s", joining)
+    state.scenes.put("m", Scene { ..placed_by("cy", :accepted(:test, 1)), fingerprint: "moved" })
+  })
+
+  expect both_at_once == rule
 }
 
 const release = Release {
