@@ -1,4 +1,6 @@
 // A rectangle of cells that are each set or clear, packed so that 64 are compared at once.
+part regions
+
 import ./copies { Turn }
 import ./floor { max_side }
 
@@ -21,6 +23,8 @@ pub inline fn Bitmap.new(height: Extent, width: Extent, is_set: fn(Int, Int) -> 
 }
 
 type BitCount = Int where 1 <= it <= 64
+
+fn low_bits(count: BitCount) -> u64 { u64.max_value() >> (64 - count) }
 
 inline fn pack(count: BitCount, is_set: fn(Int) -> Bool) -> u64 {
   var word: u64 = 0
@@ -62,11 +66,13 @@ pub data Tally { both: Int, neither: Int, one: Int }
 // Lays one bitmap on the other, with this corner of each together.
 pub fn tally(a: Bitmap, b: Bitmap, corner: Corner) -> Tally {
   (height, width) = (min(a.height, b.height), min(a.width, b.width))
+  (a_top, a_left) = a.origin(corner, height, width)
+  (b_top, b_left) = b.origin(corner, height, width)
   var both = 0, one = 0
   for strip in 0..(width + 63) / 64 {
     (in_both, in_one) = compare(
-      a.window(corner, height, width, strip),
-      b.window(corner, height, width, strip),
+      a.window(a_top, a_left + 64 * strip, height),
+      b.window(b_top, b_left + 64 * strip, height),
       min(width - 64 * strip, 64),
     )
     both += in_both
@@ -76,16 +82,20 @@ pub fn tally(a: Bitmap, b: Bitmap, corner: Corner) -> Tally {
   Tally { both, neither: height * width - both - one, one }
 }
 
+// Returns the top row and the left column of a rectangle of this size that lies in this corner.
+fn Bitmap.origin(self, corner: Corner, height: Extent, width: Extent) -> (Int, Int) {
+  (
+    if corner.is_bottom { @height - height } else { 0 },
+    if corner.is_right { @width - width } else { 0 },
+  )
+}
+
 type Shift = Int where 0 <= it < 64
 
 // Some rows of 64 columns, which begin `shift` bits into one strip and run on into the next.
 type Window { first: [u64], next: [u64], shift: Shift }
 
-// Returns one strip's worth of the rectangle of this size that lies in this corner.
-fn Bitmap.window(self, corner: Corner, height: Int, width: Int, strip: Int) -> Window {
-  top = if corner.is_bottom { @height - height } else { 0 }
-  left = 64 * strip + if corner.is_right { @width - width } else { 0 }
-
+fn Bitmap.window(self, top: Int, left: Int, height: Int) -> Window {
   // Nothing past the right edge is counted, so any strip can stand in for one after the last.
   next = min(left / 64 + 1, @strips.size - 1)
   Window {
@@ -104,7 +114,7 @@ simd fn compare(a: Window, b: Window, columns: BitCount) -> (Int, Int) {
   require a.next.size == a.first.size, b.first.size == a.first.size, b.next.size == a.first.size
   require a.first.size <= max_scale * max_side
 
-  mask = u64.max_value() >> (64 - columns)
+  mask = low_bits(columns)
   var both = 0, one = 0
   for row in 0..a.first.size {
     both += (a.word(row) & b.word(row) & mask).count_ones()

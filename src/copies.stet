@@ -124,10 +124,10 @@ fn digest(floor: Floor) -> Text {
   codec.hex(sha256.sha256(drawing))
 }
 
-pub data Bounds { top: Int, bottom: Int, left: Int, right: Int }
+data Bounds { top: Int, bottom: Int, left: Int, right: Int }
 
 // Returns none if no cell is free.
-pub fn bounds(floor: Floor) -> Bounds? {
+fn bounds(floor: Floor) -> Bounds? {
   Bounds {
     top: try floor.free.find_where(cells => cells.has(true)),
     bottom: try floor.free.find_last_where(cells => cells.has(true)),

@@ -13,7 +13,7 @@ pub data Layout is Json { grid: Grid, start: Cell, goal: Cell, robot_width: Robo
 
 fn is_inside(grid: Grid, cell: Cell) -> Bool { cell.row < grid.size and cell.column < grid[0].size }
 
-pub fn Layout.plan(self) -> Plan? { plan_of(Floor.of(@grid), @start, @goal) }
+pub fn Layout.plan(self) -> Plan? { plan_of(@grid, @start, @goal) }
 
 pub data Design is Json {
   title: Title,

@@ -1,12 +1,11 @@
 import random
-import ./floor { Cell, Floor }
+import ./floor { Cell }
 import ./inspection { Layout }
-import ./plan { plan_of }
 import ./rooms { enlarged, mirrored, painted, quarter_turned, scene_a, variants_of_a, widened }
 
 fn likeness_of(a: Layout, b: Layout) -> Int {
-  ours = plan_of(Floor.of(a.grid), a.start, a.goal) else return 0
-  theirs = plan_of(Floor.of(b.grid), b.start, b.goal) else return 0
+  ours = a.plan() else return 0
+  theirs = b.plan() else return 0
   Stencil.of(ours).likeness(theirs)
 }
 
@@ -82,15 +81,32 @@ fn model_likeness(a: Layout, b: Layout) -> Int {
   best
 }
 
-fn random_layout(edit rng: random.Rng, height: Int, width: Int) -> Layout {
+fn random_layout(
+  edit rng: random.Rng,
+  height: Int,
+  width: Int,
+  percent_blocked: Int = 25,
+) -> Layout {
   Layout {
     grid: List.filled_by(height, _ => {
-      List.filled_by(width, _ => if rng.below(4) == 0 { "T" } else { "." }).join("")
+      List.filled_by(width, _ => if rng.below(100) < percent_blocked { "T" } else { "." }).join("")
     }),
     start: Cell { row: rng.below(height), column: rng.below(width) },
     goal: Cell { row: rng.below(height), column: rng.below(width) },
     robot_width: 1 + rng.below(3),
   }
+}
+
+// With about 40% of the cells blocked, the floor is barely joined, and its paths wind the most.
+test "plans agree with a plain model, from empty rooms to mazes" {
+  var rng = random.new(each(0..6))
+  (height, width) = (each(1, 40), each(1, 63, 64, 65, 150, 256))
+  layout = random_layout(edit rng, height, width, percent_blocked: each(0, 2, 25, 38, 42, 60))
+  cells = layout.plan().map(plan => {
+    List.filled_by(plan.height, r => List.filled_by(plan.width, c => plan.is_set(r, c)))
+  })
+
+  expect cells == model_plan(layout)
 }
 
 // Returns the room at another scale and in another turn, with some floor and furniture added.

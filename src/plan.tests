@@ -1,9 +1,7 @@
-import ./floor { Grid }
-
 // Draws the plan with . for an open cell and # for a blocked one. With no plan, there are no rows.
 fn drawing(grid: Grid, start: (Int, Int), goal: (Int, Int)) -> List<Text> {
   (from, to) = (Cell { row: start.0, column: start.1 }, Cell { row: goal.0, column: goal.1 })
-  plan = plan_of(Floor.of(grid), from, to) else return []
+  plan = plan_of(grid, from, to) else return []
   List.filled_by(plan.height, row => {
     List.filled_by(plan.width, column => if plan.is_set(row, column) { "." } else { "#" }).join("")
   })
