@@ -1190,6 +1190,32 @@ test "a designer can't find out whether a guess at a secret room was right" with
   })
 }
 
+test "a designer can't find out whether their scene is like a secret room" with scenarios {
+  set_time_limit(5m)
+  two_worlds.run(with_server, worlds => {
+    team = Team().after_password_request()
+    prober = Team { ..team, designer: hire(team.admin, "dan", "designer") }
+    (guessed, other) = (team.approved(design_of(scene_a)), team.approved(design(study)))
+    guess = prober.approved(design_of(scene_m()))
+    _ = worlds.secretly_either(
+      owner: team.custodian,
+      outsiders: [prober.designer, team.reviewer, team.admin],
+      () => {
+        reply = accept(team.custodian, guessed, "test")
+        expect accept(team.custodian, guess, "practice").text_at("error") == "too_similar"
+        reply
+      },
+      () => accept(team.custodian, other, "test"),
+    )
+    for outsider in [prober.designer, team.reviewer, team.admin] {
+      try_to_judge(outsider, guess)
+      _ = accept(outsider, guess, "practice")
+    }
+
+    _ = prober.approved(design_of(quarter_turned(scene_m())))
+  })
+}
+
 test "no route tells the admin, a person with no role or a former custodian of a test scene"
     with scenarios {
   set_time_limit(5m)
