@@ -2,60 +2,15 @@
 // the way, and then has a runaway designer try to fill its memory.
 import exec
 import json { Json }
-import settings
 import tasks
 import unix
 import web
+import ./harness { Cell, Design, Layout, Scene, enter, hire, launch, start }
 
 const side = 256
 
-data Login is Json { name: Text, password: Text = "a long password" }
-data Joined is Json { token: Text }
-data Cell { row: Int, column: Int }
-data Layout { grid: List<Text>, start: Cell, goal: Cell, robot_width: Int }
-data Design is Json { title: Text = "A hall", kind: Text = "storeroom", layout: Layout }
-data Scene is Json { id: Text, status: Text, layout: Layout? }
 data Coverage { missing_kinds: List<Text> }
 data Release is Json { number: Int, practice: Coverage, test: Coverage }
-
-fn launch(setting: exec.Variable) -> exec.Child {
-  program = settings.program("PROGRAM") else panic("PROGRAM isn't set")
-  options = exec.Start {
-    output: :pipe,
-    error: :inherit,
-    env: [
-      exec.Variable { name: "ADMIN_NAME", value: "root" },
-      exec.Variable { name: "ADMIN_PASSWORD", value: "a long password" },
-      setting,
-    ],
-    overrides: exec.any_environment(),
-  }
-
-  :started(server) = exec.start(program, options) else panic("the server didn't start")
-  server
-}
-
-// Starts the server, and waits until it says that it's ready.
-fn start() -> exec.Child {
-  server = launch(exec.Variable { name: "STET_MEMORY", value: "512M" })
-  if Exec.stream(server, :output)?.next() is none { panic("the server didn't start") }
-  server
-}
-
-fn enter(path: Url, name: Str) -> web.Client {
-  url = settings.url("URL") else panic("URL isn't set")
-  var client = web.Client { site: web.site(url) }
-  token = client.post_json<Joined>(path, json.encode(Login { name })).token
-  client.auth = web.bearer_from_secret(copy token, url)
-  client
-}
-
-fn hire(admin: web.Client, name: Str, role: Str) -> web.Client {
-  person = enter("/join", name)
-  body = json.object().put("role", role).finish()
-  _ = admin.request("/people/{name}/role", web.Request { method: "PUT", body: :json(body) })
-  person
-}
 
 // A room that the robot has to cross from one corner to the opposite one.
 fn hall(robot_width: Int, is_blocked: fn(Int, Int) -> Bool) -> Layout {
