@@ -13,14 +13,19 @@ pub fn add_routes(edit router: http.Router<Text>) {
   // allow(mass-assignment): the designer chooses all of a Layout.
   router.with(http.Options { max_body: 128 << 10 }, group => group.write("POST /scenes", submit))
   router.read("GET /scenes/:id", show)
-  router.read("GET /scenes/:id/similar", list_similar)
   router.read("GET /scenes", list_own)
   router.read("GET /queue", list_queue)
   router.read("GET /collections/:collection", list_collection)
   router.write("POST /scenes/:id/approve", approve)
   router.write("POST /scenes/:id/reject", reject)
-  router.write("POST /scenes/:id/accept", accept)
   router.write("POST /scenes/:id/decline", decline)
+
+  // These compare a scene with many others, so the usual limit would stop them as the store grew.
+  // Only a custodian gets that far.
+  router.with(http.Options { cpu: 30s }, group => {
+    group.read("GET /scenes/:id/similar", list_similar)
+    group.write("POST /scenes/:id/accept", accept)
+  })
 }
 
 fn submit(caller: SignedIn<Text>, request: Request, design: Design) -> Response {
