@@ -39,6 +39,7 @@ pub fn State.submit(edit self, tx: Tx, id: Str, inspection: Inspection) -> Scene
     submitted_at: tx.now,
     stage: if inspection.fault is some(fault) { :returned(fault) } else { :in_review },
     designer: tx.user_id,
+    sequence: @scenes.size(),
   }
 
   spec before = self

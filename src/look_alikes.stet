@@ -41,7 +41,7 @@ pub data SimilarPage is Json { scenes: List<SimilarScene>, next: Text? }
 pub fn State.similar(self, viewer: Viewer, id: Str, paging: Paging) -> SimilarPage {
   viewer.must_be(:custodian)
   subject = @subject(id, error.found(@scenes.get(id)))
-  oldest_first = @scenes.all_by(it => it.submitted_at)
+  oldest_first = @scenes.all_by(it => it.age)
   page = oldest_first.page<SimilarScene>(paging.from, paging.limit, (other_id, other) => {
     if other_id == id { return none }
     score = @compare(subject, other_id, other)

@@ -517,6 +517,21 @@ test "similar scenes of any status are listed in pages, oldest first" with scena
   })
 }
 
+test "similar scenes that were saved in one millisecond are still oldest first" with scenarios {
+  sim.set_max_delay(0ms)
+  with_server(() => {
+    team = Team()
+    first = checkpoint().at
+    paths = List.filled_by(8, _ => {
+      move_clock(Duration.from_ms(first - checkpoint().at))
+      team.submitted(design(galley))
+    })
+
+    expect Set.of(paths.map(path => team.custodian.get(path).text_at("submitted_at"))).size == 1
+    expect listed_in_order(team.custodian, "{paths[0]}/similar") == paths[1..]
+  })
+}
+
 test "only a custodian may list similar scenes, and others can't tell whether the id is known"
     with scenarios {
   with_server(() => {

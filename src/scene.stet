@@ -50,6 +50,9 @@ pub data Scene {
   designer: Text,
   reviewer: Text? = none,
   custodian: Text? = none,
+  // How many scenes were saved before it, which orders those from one millisecond. Those from
+  // earlier builds have 0.
+  sequence: Int = 0,
 }
 
 // Why a scene was turned down. Notices have fixed words, so that neither the service nor a person

@@ -28,6 +28,7 @@ spec fn State.has_like_scene(self, other: State, id: Text) -> Bool {
     stage: ours.stage,
     fingerprint: ours.fingerprint,
     custodian: ours.custodian,
+    sequence: ours.sequence,
   }
     and (ours.stage == theirs.stage or (may_be_secret(ours) and may_be_secret(theirs)))
     and @practice_room(ours.fingerprint) == other.practice_room(theirs.fingerprint)

@@ -17,12 +17,12 @@ pub data SceneIndexes {
   status: store.Index<(Text, Moment)>,
   collection: store.Index<(Text, Int, Moment)>,
   kind: store.Index<(Text, Text)>,
-  submitted_at: store.Index<Moment>,
+  age: store.Index<(Moment, Int)>,
 }
 
 pub SceneIndexes is store.Indexes<Text, Scene> {
   fn add_keys(edit self, _id: Text, scene: Scene) {
-    @submitted_at.add(scene.submitted_at)
+    @age.add((scene.submitted_at, scene.sequence))
     @designer.add((scene.designer, scene.submitted_at))
     @status.add((scene.stage.status().name, scene.submitted_at))
     if scene.stage is :accepted(collection, first_release) {
