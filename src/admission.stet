@@ -79,7 +79,9 @@ pub fn State.review(edit self, tx: Tx, id: Str, flaw: Flaw?) -> SceneView {
 pub fn State.accept(edit self, tx: Tx, id: Str, collection: Collection) -> SceneView {
   claim succeeds
     == ((old self).may_judge(tx.user_id, :custodian, id, :approved)
-      and not (old self).is_across_divide(id, collection))
+      and not (old self).is_across_divide(id, collection)
+      and not (old self).has_look_alike_across(id, collection))
+  claim if fails { identical(self, old self) }
   claim if succeeds {
     @scenes.row(id) is some(saved) and saved.stage.collection() == collection
   }

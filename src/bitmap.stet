@@ -13,6 +13,14 @@ pub type Extent = Int where 0 <= it <= max_scale * max_side
 pub type Bitmap { pub readonly height: Extent, pub readonly width: Extent, strips: List<List<u64>> }
   claim @strips.size == (@width + 63) / 64
   claim every strip in @strips { strip.size == @height }
+  claim every i, strip in @strips {
+    every word in strip { ends_within(word, @width - 64 * i) }
+  }
+
+// No bit is set past this many.
+spec fn ends_within(word: u64, bits: Int) -> Bool {
+  bits >= 64 or (bits >= 0 and (word >> bits) == 0)
+}
 
 pub inline fn Bitmap.new(height: Extent, width: Extent, is_set: fn(Int, Int) -> Bool) -> Bitmap {
   claim result.height == height and result.width == width
@@ -33,10 +41,12 @@ fn low_bits(count: BitCount) -> u64 { u64.max_value() >> (64 - count) }
 
 inline fn pack(count: BitCount, is_set: fn(Int) -> Bool) -> u64 {
   claim every bit in 0..64 { has_bit(result, bit) == (bit < count and is_set(bit)) }
+  claim ends_within(result, count)
 
   var word: u64 = 0
   for bit in 0..count {
     invariant every k in 0..64 { has_bit(word, k) == (k < bit and is_set(k)) }
+    invariant ends_within(word, bit)
 
     word |= if is_set(bit) { u64(1) <<% bit } else { 0 }
   }

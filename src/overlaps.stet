@@ -23,7 +23,7 @@ spec fn count_in_row(
   from: Int,
   to: Int,
 ) -> Int {
-  range_list(from, to).count(column => layers(a, b, corner, row, column) == n)
+  range_list(from, to).sum(column => Int(layers(a, b, corner, row, column) == n))
 }
 
 // In how many of the two this cell of their overlap is set.
@@ -143,4 +143,141 @@ proof fn counts_add_up(a: Bitmap, b: Bitmap, corner: Corner) {
         + count_in_row(a, b, corner, 2, row, 0, width)
       == width
   }
+}
+
+// Where this corner of a bitmap is after the turn.
+pub spec fn Corner.turned(self, turn: Turn) -> Corner {
+  (is_bottom, is_right) = (@is_bottom != turn.flips_rows, @is_right != turn.flips_columns)
+  if turn.swaps_axes {
+    Corner { is_bottom: is_right, is_right: is_bottom }
+  } else {
+    Corner { is_bottom, is_right }
+  }
+}
+
+pub proof fn turning_both_keeps_count(
+  a: Bitmap,
+  b: Bitmap,
+  turned_a: Bitmap,
+  turned_b: Bitmap,
+  turn: Turn,
+  corner: Corner,
+  n: Int,
+) {
+  require turned_a.is_turn_of(a, turn), turned_b.is_turn_of(b, turn)
+  claim overlap_count(turned_a, turned_b, corner.turned(turn), n) == overlap_count(a, b, corner, n)
+  claim overlap_count(turned_b, turned_a, corner.turned(turn), n) == overlap_count(a, b, corner, n)
+
+  flips = Turn { ..turn, swaps_axes: false }
+  if turn.swaps_axes {
+    flipping_keeps_count(a, b, a.turned(flips), b.turned(flips), flips, corner, n)
+    swapping_axes_keeps_count(
+      a.turned(flips),
+      b.turned(flips),
+      turned_a,
+      turned_b,
+      corner.turned(flips),
+      n,
+    )
+  } else {
+    flipping_keeps_count(a, b, turned_a, turned_b, flips, corner, n)
+  }
+
+  order_keeps_count(turned_a, turned_b, corner.turned(turn), n)
+}
+
+proof fn order_keeps_count(a: Bitmap, b: Bitmap, corner: Corner, n: Int) {
+  claim overlap_count(a, b, corner, n) == overlap_count(b, a, corner, n)
+}
+
+proof fn flipping_keeps_count(
+  a: Bitmap,
+  b: Bitmap,
+  flipped_a: Bitmap,
+  flipped_b: Bitmap,
+  turn: Turn,
+  corner: Corner,
+  n: Int,
+) {
+  require not turn.swaps_axes, flipped_a.is_turn_of(a, turn), flipped_b.is_turn_of(b, turn)
+  claim overlap_count(flipped_a, flipped_b, corner.turned(turn), n)
+    == overlap_count(a, b, corner, n)
+
+  (height, width, moved) = (min(a.height, b.height), min(a.width, b.width), corner.turned(turn))
+  prove every row in 0..height {
+    count_in_row(flipped_a, flipped_b, moved, n, row, 0, width)
+      == count_in_row(a, b, corner, n, flipped(row, height, turn.flips_rows), 0, width)
+  } by {
+    flipping_keeps_sum(
+      width,
+      turn.flips_columns,
+      column => Int(layers(flipped_a, flipped_b, moved, row, column) == n),
+      column => Int(layers(a, b, corner, flipped(row, height, turn.flips_rows), column) == n),
+    )
+  }
+
+  flipping_keeps_sum(
+    height,
+    turn.flips_rows,
+    row => count_in_row(flipped_a, flipped_b, moved, n, row, 0, width),
+    row => count_in_row(a, b, corner, n, row, 0, width),
+  )
+}
+
+spec fn flipped(at: Int, size: Int, flips: Bool) -> Int {
+  if flips { size - 1 - at } else { at }
+}
+
+proof fn flipping_keeps_sum(size: Int, flips: Bool, ours: fn(Int) -> Int, theirs: fn(Int) -> Int) {
+  require size >= 0, every at in 0..size { ours(at) == theirs(flipped(at, size, flips)) }
+  claim range_list(0, size).sum(ours) == range_list(0, size).sum(theirs)
+
+  if flips { opposite_ends_match(size, size, ours, theirs) }
+}
+
+proof fn opposite_ends_match(size: Int, count: Int, ours: fn(Int) -> Int, theirs: fn(Int) -> Int) {
+  require 0 <= count <= size, every at in 0..size { ours(at) == theirs(size - 1 - at) }
+  claim range_list(0, count).sum(ours) == range_list(size - count, size).sum(theirs)
+
+  if count > 0 {
+    opposite_ends_match(size, count - 1, ours, theirs)
+    first_term_comes_off(size - count, size, theirs)
+  }
+}
+
+proof fn first_term_comes_off(from: Int, to: Int, term: fn(Int) -> Int) {
+  require from < to
+  decreases to - from
+  claim range_list(from, to).sum(term) == term(from) + range_list(from + 1, to).sum(term)
+
+  if to > from + 1 { first_term_comes_off(from, to - 1, term) }
+}
+
+const swap_of_axes = Turn { flips_rows: false, flips_columns: false, swaps_axes: true }
+
+proof fn swapping_axes_keeps_count(
+  a: Bitmap,
+  b: Bitmap,
+  swapped_a: Bitmap,
+  swapped_b: Bitmap,
+  corner: Corner,
+  n: Int,
+) {
+  require swapped_a.is_turn_of(a, swap_of_axes), swapped_b.is_turn_of(b, swap_of_axes)
+  claim overlap_count(swapped_a, swapped_b, corner.turned(swap_of_axes), n)
+    == overlap_count(a, b, corner, n)
+
+  (height, width, moved) =
+    (min(a.height, b.height), min(a.width, b.width), corner.turned(swap_of_axes))
+  prove every row: Int, column: Int {
+    layers(swapped_a, swapped_b, moved, column, row) == layers(a, b, corner, row, column)
+  }
+
+  sum_by_rows_or_columns(
+    range_list(0, height),
+    range_list(0, width),
+    (row, column) => Int(layers(a, b, corner, row, column) == n),
+    row => count_in_row(a, b, corner, n, row, 0, width),
+    column => count_in_row(swapped_a, swapped_b, moved, n, column, 0, height),
+  )
 }

@@ -6,12 +6,21 @@ import ./floor { Cell }
 // Keeps just the set cells that are seeds, or are joined to one by steps up, down, left or right
 // over set cells.
 pub fn Bitmap.joined_to(self, seeds: [Cell]) -> Bitmap {
+  claim never panics
+  claim terminates
+  claim result.height == @height and result.width == @width
+
   var flood = Flood { reached: List.filled(@strips.size, List.filled(@height, u64(0))) }
   for seed in seeds {
+    invariant flood.fits(self)
+
     flood.enter(self, seed.column / 64, seed.row, u64(1) << (seed.column % 64))
   }
 
   while flood.grown.pop_front() is some((strip, row)) {
+    invariant flood.fits(self)
+    decreases (flood.cells_left(), flood.grown.size)
+
     word = flood.reached[strip][row]
     flood.enter(self, strip, row - 1, word)
     flood.enter(self, strip, row + 1, word)
@@ -25,13 +34,43 @@ pub fn Bitmap.joined_to(self, seeds: [Cell]) -> Bitmap {
 // `grown` has the strip and the row of each word whose new cells have yet to be followed.
 type Flood { reached: List<List<u64>>, grown: Deque<(Int, Int)> = Deque() }
 
+spec fn Flood.fits(self, bitmap: Bitmap) -> Bool {
+  @reached.size == bitmap.strips.size
+    and (every words in @reached { words.size == bitmap.height })
+    and (every i, words in @reached {
+      every row, word in words { (word & ~bitmap.strips[i][row]) == 0 }
+    })
+    and every place in @grown.items() {
+      0 <= place.0 < @reached.size and 0 <= place.1 < bitmap.height
+    }
+}
+
+spec fn Flood.cells_left(self) -> Int {
+  claim result >= 0
+
+  @reached.sum(words => clear_bits(words))
+}
+
+spec fn clear_bits(words: [u64]) -> Int {
+  claim result >= 0
+
+  words.sum(word => 64 - word.count_ones())
+}
+
 // Steps onto these cells of one word, if they're set in the bitmap.
 inline fn Flood.enter(edit self, bitmap: Bitmap, strip: Int, row: Int, cells: u64) {
+  proved require @fits(bitmap)
+  claim @fits(bitmap)
+  claim identical(self, old self) or @cells_left() < (old self).cells_left()
+
   if not (0 <= strip < bitmap.strips.size and 0 <= row < bitmap.height) { return }
   word = bitmap.strips[strip][row]
   fresh = cells & word & ~@reached[strip][row]
   if fresh != 0 {
+    spec before = @reached[strip]
     @reached[strip][row] |= whole_runs(word, fresh)
+    proof more_bits_count_more(before[row], @reached[strip][row])
+    prove clear_bits(@reached[strip]) < clear_bits(before)
     @grown.push_back((strip, row))
   }
 }
@@ -40,6 +79,8 @@ inline fn Flood.enter(edit self, bitmap: Bitmap, strip: Int, row: Int, cells: u6
 // and `upward` and `downward` are the bits that a stride that way can land on without crossing a
 // gap.
 fn whole_runs(word: u64, bits: u64) -> u64 {
+  claim (result & bits) == bits and (result & ~(word | bits)) == 0
+
   var runs = bits, upward = word, downward = word
   for stride in [1, 2, 4, 8, 16, 32] {
     runs |= (upward & (runs <<% stride)) | (downward & (runs >> stride))
@@ -52,10 +93,18 @@ fn whole_runs(word: u64, bits: u64) -> u64 {
 
 // Returns the smallest rectangle that holds the set cells, or none if there aren't any.
 pub fn Bitmap.trimmed(self) -> Bitmap? {
+  claim never panics
+  claim if result is some(inner) { inner.height <= @height and inner.width <= @width }
+
   var top: Int = @height, bottom = 0, left: Int = @width, right = 0
   for strip, words in @strips {
+    invariant @spans(top, bottom, left, right)
+
     for row, word in words {
+      invariant @spans(top, bottom, left, right)
+
       if word == 0 { continue }
+      proof ends_are_in_order(word, @width - 64 * strip)
       (top, bottom) = (min(top, row), max(bottom, row + 1))
       left = min(left, 64 * strip + word.trailing_zeros())
       right = max(right, 64 * strip + 64 - word.leading_zeros())
@@ -70,4 +119,23 @@ pub fn Bitmap.trimmed(self) -> Bitmap? {
   })
 
   Bitmap { height, width, strips }
+}
+
+// The edges have yet to meet a set cell, or enclose some cells of the bitmap.
+spec fn Bitmap.spans(self, top: Int, bottom: Int, left: Int, right: Int) -> Bool {
+  0 <= top
+    and bottom <= @height
+    and 0 <= left
+    and right <= @width
+    and (bottom == 0 or (top < bottom and left < right))
+}
+
+proof fn ends_are_in_order(word: u64, bits: Int) {
+  require word != 0, ends_within(word, bits)
+  claim word.trailing_zeros() < 64 - word.leading_zeros() <= bits
+}
+
+proof fn more_bits_count_more(fewer: u64, more: u64) {
+  require (fewer & ~more) == 0, fewer != more
+  claim fewer.count_ones() < more.count_ones()
 }

@@ -168,6 +168,18 @@ pub fn listing_keeps_secrets(
   })
 }
 
+pub fn comparing_keeps_secrets(
+  edit one: State,
+  edit other: State,
+  tx: Tx,
+  id: Str,
+  paging: Paging,
+) -> ProofOnly<Bool> fails nothing {
+  claim result
+
+  agree(edit one, edit other, tx, state => state.similar(state.viewer(tx.user_id), id, paging))
+}
+
 // In both States, an outsider's list has the same scenes, and says the same of each.
 pub proof fn lists_look_alike(
   one: State,

@@ -91,6 +91,7 @@ pub State is saved_state.Stored {
     kept_divide = tx.keeps_rule("a room and its copies are on one side of the divide", on_one_side)
     proved require kept_divide
 
+    // Look-alikes from an earlier build may be on opposite sides, so this isn't in `is_valid`.
     kept_apart = scenes.all_changes(before.scenes, (id, _, now) => {
       scene = now else return true
       collection = scene.stage.collection() else return true
