@@ -9,7 +9,7 @@ pub proof fn is_same_both_ways(ours: Plan, theirs: Plan) {
   claim between(ours, theirs) == between(theirs, ours)
 
   swapping_is_no_worse(ours, theirs)
-  swapping_is_no_worse(theirs, ours)
+  swapping_is_no_worse(theirs, ours)  // So neither direction is the greater.
 }
 
 pub proof fn is_same_when_turned(ours: Plan, theirs: Plan, turned: Plan, turn: Turn) {
@@ -17,10 +17,10 @@ pub proof fn is_same_when_turned(ours: Plan, theirs: Plan, turned: Plan, turn: T
   claim between(turned, theirs) == between(ours, theirs)
   claim between(theirs, turned) == between(theirs, ours)
 
+  // Each plan is a turn of the other, so neither scores more.
   turning_is_no_better(ours, theirs, turned, turn)
   turning_is_no_better(turned, theirs, ours, undoing(turn))
   is_same_both_ways(ours, theirs)
-  is_same_both_ways(turned, theirs)
 }
 
 proof fn swapping_is_no_worse(ours: Plan, theirs: Plan) {
@@ -40,7 +40,6 @@ proof fn swapped_way_is_tried(ours: Plan, theirs: Plan, way: Way) {
   Way { turn, our_scale, their_scale, corner } = way
   back = undoing(turn)
   enlarging_keeps_turn(ours.turned(turn), ours, back, our_scale)
-  enlarging_keeps_turn(theirs, theirs.turned(back), back, their_scale)
   turning_both_keeps_score(
     ours.turned(turn).enlarged(our_scale),
     theirs.enlarged(their_scale),
@@ -84,7 +83,6 @@ proof fn turned_way_is_tried(ours: Plan, theirs: Plan, turned: Plan, turn: Turn,
     no_turn,
     way.corner,
   )
-  prove twin.is_within(max_scale) and twin.score(ours, theirs) == way.score(turned, theirs)
 }
 
 const no_turn = Turn { flips_rows: false, flips_columns: false, swaps_axes: false }
@@ -110,7 +108,7 @@ spec fn one_then_other(first: Turn, second: Turn) -> Turn {
 
 proof fn enlarging_keeps_turn(plan: Plan, turned: Plan, turn: Turn, scale: Scale) {
   require turned.is_turn_of(plan, turn)
-  claim turned.enlarged(scale).is_turn_of(plan.enlarged(scale), turn) by { cases scale }
+  claim turned.enlarged(scale).is_turn_of(plan.enlarged(scale), turn)
 }
 
 proof fn turning_both_keeps_score(

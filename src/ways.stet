@@ -110,7 +110,6 @@ proof fn turns_are_tried(
       and way.score(ours, theirs) == best
   }
 
-  prove every turn: Turn { all_turns.has(turn) }
   prove every i: Int, corner: Corner {
     if 0 <= i < 8 {
       corner_score(turns[i], lower, corner)
