@@ -2,6 +2,7 @@
 
 ## Open questions about the spec
 - **Does a start or a goal that's on furniture or a wall open the floor beside it?** Not here, since a step from it isn't over floor. So a scene with both blocked has no plan, and is only like the scenes that have the same room.
+- **Should a nearly empty room with one chair moved be a look-alike?** By the rule it isn't. Outer walls aren't in a plan, so if that chair is the only furniture, no cell is blocked in both and the likeness is 0.
 
 ## Rules that must always hold
 1. A room and its rotated or mirrored copy never land on opposite sides of the practice and test divide.
@@ -32,6 +33,7 @@ These hold too:
 - Two rooms are the same if the same cells are free, after any rotation or mirroring, leaving out wholly blocked rows and columns at the edges. The sort of furniture, the start, the goal, the robot's width and the kind make no difference.
 - A room belongs to the collection that accepts it first. That collection may take more scenes with the same room, as for another task, unless the other has a look-alike of them.
 - Every other refusal to accept a scene, including `crosses_divide`, comes before `too_similar`.
+- Accepting a scene, or listing those that are similar to it, may compute for 30 seconds, the same as any request's time limit.
 - A scene is also returned if the robot doesn't fit at the start, whatever was declared, or if its goal was declared unreachable and can be reached. A start or a goal outside the grid gets 400.
 - Every saved scene counts toward its designer's quota, even a returned one, until exactly 24 hours after its `submitted_at`, by the server's clock. Neither a restart nor a change of role resets the count. A refused submission doesn't count, and a 400 or a 403 comes before the quota's 429.
 - Repeating a saved submission with its `Idempotency-Key` works even at the quota, and doesn't count again.

@@ -4,7 +4,7 @@ An HTTP service that reviews simulated rooms for a robot's practice and test col
 
 1. A **designer** submits a scene. If the robot can't reach the goal and that wasn't declared deliberate, it's `returned` at once. Otherwise it's `in_review`.
 2. A **reviewer** judges its realism, and it's `approved` or `rejected`.
-3. A **custodian** has it `accepted` into the `practice` collection or the secret `test` one, or `declined`. A room can't join one if the other has a copy of it, even rotated or mirrored.
+3. A **custodian** has it `accepted` into the `practice` collection or the secret `test` one, or `declined`. A room can't join one if the other has a copy of it, even rotated or mirrored, or a look-alike.
 4. The custodian publishes numbered releases, each with a report on the kinds of room that are missing.
 
 ## Running it
@@ -45,6 +45,26 @@ send $cy POST /releases
 
 A grid is a rectangle of up to 256 by 256 cells: `.` is floor, `#` is wall, and `A` to `Z` are furniture. The robot is a square, `robot_width` cells across, that moves up, down, left and right. `start` and `goal` place its top left cell, counting from 0. The kinds are `kitchen`, `living_room`, `bedroom`, `bathroom`, `hallway`, `office`, `storeroom` and `workshop`.
 
+## Look-alikes
+
+A scene's *plan* is the floor that's joined to its start or its goal, cut to the smallest rectangle that holds it. Its other cells are blocked. Two plans are laid on each other in every rotation and mirroring, as drawn or with one enlarged 2, 3 or 4 times, and with each of their four corners together. A way counts if the heights, and the widths, differ by at most a tenth of the greater.
+
+If D overlapping cells differ, and S is the lesser of how many are open in both and how many are blocked in both, the score is 100 × S / (S + D), rounded down, or 100 if none differ. Two scenes' *likeness* is their best score, and is always 100 for copies. At 60 or more they're *look-alikes*, and neither can be accepted across the divide from the other. There's no override, so a scene with look-alikes on both sides can only be declined.
+
+**Look-alikes from an earlier build** may already be on opposite sides. They stay there, and in releases. To find them, a custodian goes through every page of `GET /collections/test`, and for each scene, every page of `GET /scenes/:id/similar`. Each entry whose `collection` is `practice` and whose `likeness` is 60 or more is such a pair.
+
+**Likeness misses** these, so a custodian still has to look:
+
+- Much of the furniture moved, added or taken away. In a nearly empty room, that can be one chair, since outer walls aren't part of a plan.
+- A scale other than 2, 3 or 4, such as 1.5 or 5, or a room that's stretched, extended or cut down by more than a tenth.
+- Floor added on opposite sides of a room, which shifts its furniture from every corner.
+- A room inside a larger one, or one with a gap in its wall that joins it to floor outside.
+- A near copy whose start and goal are in another walled-off part of the grid.
+
+It can also refuse rooms that were drawn independently. Any two empty rectangles of about the same size have 100.
+
+**Comparing takes longer as scenes are added,** and other writes wait while one is accepted. Across from 2,000 scenes of 64 by 64, or 200 of 256 by 256, accepting another of that size took under 0.1 s on four cores, or 0.2 s if they were mazes. Across from 5,000 of the largest it took 1.1 s. Listing took half as long.
+
 ## If a password is stolen
 
 **Anyone's, the admin's too.** Log in, and send `POST /password` with a different password. That ends the old one and every token, the thief's included. Changing `ADMIN_PASSWORD` does nothing for an admin who has already been added.
@@ -60,16 +80,17 @@ After any theft of the admin's password, go through `GET /people`, since the rol
 | Route | Who | What it does |
 |-|-|-|
 | `POST /join`, `POST /login` | anyone | Takes `name` (not an email address) and `password`, and returns a bearer `token`, which `POST /logout` ends |
-| `POST /password` | anyone signed in | Takes `old_password` and `new_password`, ends all your tokens, and answers as a login does. Gets 403 `bad_password` if the old one is wrong, and 400 if sign-up would refuse the new one |
+| `POST /password` | anyone signed in | Takes `old_password` and `new_password`, ends all your tokens, and answers as a login does. Gets 403 `bad_password` if the old one is wrong, and 400 if the new one is the same, or sign-up would refuse it |
 | `GET /people` | admin | Lists people and their roles |
 | `PUT`, `DELETE /people/:name/role` | admin | Gives a `role`, or takes it away |
 | `POST /scenes` | designer | Submits a scene. A returned one gets 201 too, and has a `notice`. Over the quota, it gets 429 `quota_reached` and isn't saved |
 | `GET /scenes` | any role | Lists the scenes that you submitted |
 | `GET /scenes/:id` | any role | Shows a scene, with its `layout` if you may see that. `copy_of` names an accepted scene with the same room |
+| `GET /scenes/:id/similar` | custodian | Lists every other scene, of any status, whose `likeness` to this one is 50 or more |
 | `GET /queue` | reviewer, custodian | Lists the scenes that are waiting for your role |
 | `POST /scenes/:id/approve` | reviewer | Finds the scene realistic |
 | `POST /scenes/:id/reject` | reviewer | Takes a `reason`: `unrealistic_shape`, `unrealistic_furniture`, `unrealistic_task` or `wrong_kind` |
-| `POST /scenes/:id/accept` | custodian | Takes a `collection`. Gets 409 `crosses_divide` if the other has this room |
+| `POST /scenes/:id/accept` | custodian | Takes a `collection`. Gets 409 `crosses_divide` if the other has this room, or else 409 `too_similar` if it has a look-alike |
 | `POST /scenes/:id/decline` | custodian | Turns the scene down, and gives no reason |
 | `GET /collections/:collection` | any role | Lists the accepted scenes, released or not |
 | `POST /releases` | custodian | Publishes the next release |
@@ -86,6 +107,7 @@ All of these take the server library's word for sign-in and storage.
 **Of the saved data,** after any series of requests, by any route, including one that's added later:
 
 - No two scenes in different collections have grids whose free cells are rotated or mirrored copies of each other. That compares whole grids, so a moved chair, or floor drawn outside the walls, makes a different room.
+- No scene joins a collection while the other has one whose likeness to it is 60 or more, even one from an earlier build.
 - In every scene that wasn't returned, the robot fits at the start, and either has a route to the goal, or has none and that was declared. The reason saved with a returned scene is true of its layout, and it can never be accepted.
 - A scene is accepted only after a reviewer approved it, by a custodian, and neither is its designer or the other. Only the admin sets roles.
 - No request makes anyone an admin, so none restores one who was replaced. What a start of the server does to admins is only tested.
@@ -94,12 +116,19 @@ All of these take the server library's word for sign-in and storage.
 
 The proofs go from an empty store, one change at a time. Nothing goes back over saved rows, so they suppose that those from an earlier build are right, and that the way to work out a fingerprint hasn't changed.
 
+**Of likeness:**
+
+- Given two plans, it's the best score of the ways above. That a plan has the right cells of its layout is only tested.
+- It's the same in both directions, and rotating or mirroring either plan doesn't change it.
+- No layout can make a comparison panic or go on forever.
+
 **Of the calls that today's routes make:**
 
-- A fair step is never refused for a rule's sake. Any designer under the quota may submit, and any custodian may publish. A reviewer or a custodian who is new to a scene may judge it when it's their turn, except that it can't be accepted if a scene with the same fingerprint is in the other collection. Each decision is saved as it was made.
+- A fair step is never refused for a rule's sake. Any designer under the quota may submit, and any custodian may publish. A reviewer or a custodian who is new to a scene may judge it when it's their turn, except that it can't be accepted if a scene with the same fingerprint, or a look-alike, is in the other collection. Each decision is saved as it was made.
 - A scene's title, kind, declaration and layout are saved as they were submitted, and aren't altered when it's fetched or listed.
 - A designer or a reviewer who asks for a scene gets its layout exactly when it's in the practice collection, or it's in review and they're a reviewer or its designer. So they only see a test room, or a copy of one, as another scene that's in review.
 - When someone who isn't a custodian now, even the admin or a former custodian, asks for a scene or a release, or tries to submit, judge or publish, the reply or refusal doesn't depend on a secret. Nor does a list's refusal, which scenes belong in a list, or what it says of each. The secrets are which approved scenes are in the test collection, the test reports, and the layouts of scenes that are neither in review nor in practice, apart from which practice room one is a copy of.
+- Only a custodian gets a list of similar scenes, and anyone else's refusal depends on no secret. When a scene is considered for that list, it gets an entry exactly if it's another scene with a likeness of 50 or more, and the entry has that likeness.
 - A release is shown with its saved reports, and only a custodian gets the one on the test side.
 
 These stop at the methods of `State`, so a new method needs its own, and a route that sent something else wouldn't be noticed by them. They don't cover what a custodian chooses to do or say, such as declining the copies of a test room. Nor do they cover response times, which do depend very slightly on secrets (see NOTES.md).
@@ -112,11 +141,13 @@ These stop at the methods of `State`, so a new method needs its own, and a route
 ## What's only tested
 
 - That no list leaves a scene out, including a release's, and each list's order and pages. Generated runs compare the lists, reports and refusals with a plain model.
+- That a plan is the floor that's joined to the start or the goal, which is compared with a plain model, and that a list of similar scenes considers every scene.
+- That no other reply has a likeness, that data with look-alikes on both sides opens and stops no other work, and that comparing takes under two seconds at 2,000 scenes of 64 by 64 and 200 of 256 by 256.
 - That the routes pass on the real caller and send what `State` returns, and that a scene's status, notice and `copy_of` are right.
 - That anyone who can sign up can be given a role, that one admin can't give another a role, and that logging out ends a token.
 - That `DAILY_SCENES` becomes the quota, that its refusal is a 429, and that a repeated submission doesn't count again.
-- That a change of password ends the old one and every earlier token, even during a login, another change or a crash, and that a refused one changes nothing.
+- That a change of password ends the old one and every earlier token, even during a login, another change or a crash, that the old one is refused as the new one, and that a refused change changes nothing.
 - That a start which adds an admin replaces all the others, even if it crashes, and that any other start changes nobody's power.
-- That no route leaks a secret as it's served, even by a page's cursor or a repeated request. Four scenarios try every route with and without a secret, and among their outsiders are designers, reviewers, the admin, a person with no role and former custodians.
+- That no route leaks a secret as it's served, even by a page's cursor or a repeated request. Five scenarios try every route with and without a secret, and among their outsiders are designers, reviewers, the admin, a person with no role and former custodians.
 - That different rooms have different fingerprints, and that thicker outer walls don't disguise a room. Every room of up to 12 cells is tried, and some larger ones.
 - Malformed input, simultaneous requests, crashes and disk faults, and the largest rooms.

@@ -1167,7 +1167,7 @@ fn try_to_judge(outsider: TestClient, path: Str) {
   _ = outsider.post("{path}/decline", "")
 }
 
-// Each of the next four runs in two worlds. The outsiders then try every route, and the test fails
+// Each of the next five runs in two worlds. The outsiders then try every route, and the test fails
 // if they're sent anything different.
 test "no route tells an outsider that a scene joined the test collection" with scenarios {
   set_time_limit(5m)
