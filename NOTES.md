@@ -1,8 +1,8 @@
 # Notes
 
 ## Open questions about the spec
-- **Does a start or a goal that's on furniture or a wall open the floor beside it?** Not here, since a step from it isn't over floor. So a scene with both blocked has no plan, and is only like the scenes that have the same room.
-- **Should a nearly empty room with one chair moved be a look-alike?** By the rule it isn't. Outer walls aren't in a plan, so if that chair is the only furniture, no cell is blocked in both and the likeness is 0.
+- **Is it right that withdrawing a test scene only seems to work?** The ticket on withdrawing gives an accepted scene 409 and an approved one 200. But a test scene looks `approved` to its designer, so a 409 would tell them that it's in the test collection, against rule 3. So they get 200, and to all but custodians it's `withdrawn` from then on. It stays in the test collection and in every release that follows, by rule 5.
+- **Should custodians be told when that happens?** They aren't, and see the scene as `accepted`, as before. So a test scene may have a mistake that its designer thinks they've withdrawn.
 
 ## Rules that must always hold
 1. A room and its rotated or mirrored copy never land on opposite sides of the practice and test divide.
@@ -16,18 +16,24 @@
 9. No scene joins a collection while the other has a look-alike of it, even when custodians act at once.
 10. Likeness is the same in both directions, and rotating or mirroring a plan doesn't change it.
 11. Only a custodian is ever told a likeness, and no reply to anyone else depends on one.
+12. Only the person who submitted a scene can withdraw it.
+13. Once a scene is withdrawn, nobody can go on to approve or accept it, even when people act at once.
 
 ## Other rules
 The owner has decided these:
 - The custodian chooses the collection, after the review.
 - A copy of a secret room isn't refused on submission, since that would tell its designer that the room is secret. The custodian is shown the match, and can only put the scene in the test collection or decline it.
-- To outsiders a test scene stays `approved`, with its title and kind.
+- To outsiders a test scene looks like an `approved` one, with its title and kind.
 - Response times needn't hide secrets. A test scene, or a copy of one, takes some tens of nanoseconds longer to show.
 - There are eight fixed kinds, and one is missing from a collection that has no scene of it. Reports count scenes, including copies and deliberately unreachable ones.
 - Look-alikes that an earlier build put on opposite sides stay there, and in releases.
 - There's no limit on all scenes together, and an accepted scene can't be withdrawn.
 - A new password that's the same as the old one gets 400, unless the old one is wrong, which gets 403.
 - A replaced admin may be given a role.
+- A start or a goal on furniture or a wall opens no floor. So a scene with both blocked has no plan, and is only like the scenes that have the same room.
+- A nearly empty room with one chair moved needn't be a look-alike, and README.md has to say so.
+- A withdrawal is refused with 403 for anyone who isn't a designer now, whatever the id, then with 404 for an unknown id or someone else's scene, even a practice one, and then with 409 `wrong_stage`.
+- A withdrawn scene is shown and listed as a rejected one is, but has no notice. Its room may be submitted again.
 
 These hold too:
 - Two rooms are the same if the same cells are free, after any rotation or mirroring, leaving out wholly blocked rows and columns at the edges. The sort of furniture, the start, the goal, the robot's width and the kind make no difference.
@@ -35,13 +41,13 @@ These hold too:
 - Every other refusal to accept a scene, including `crosses_divide`, comes before `too_similar`.
 - Accepting a scene, or listing those that are similar to it, may compute for 30 seconds, the same as any request's time limit.
 - A scene is also returned if the robot doesn't fit at the start, whatever was declared, or if its goal was declared unreachable and can be reached. A start or a goal outside the grid gets 400.
-- Every saved scene counts toward its designer's quota, even a returned one, until exactly 24 hours after its `submitted_at`, by the server's clock. Neither a restart nor a change of role resets the count. A refused submission doesn't count, and a 400 or a 403 comes before the quota's 429.
-- Repeating a saved submission with its `Idempotency-Key` works even at the quota, and doesn't count again.
+- Every saved scene counts toward its designer's quota, even a returned or withdrawn one, until exactly 24 hours after its `submitted_at`, by the server's clock. Neither a restart nor a change of role resets the count. A refused submission doesn't count, and a 400 or a 403 comes before the quota's 429.
+- Repeating a saved submission with its `Idempotency-Key` works even at the quota, and doesn't count again. Withdrawing works at the quota too.
 - Lowering `DAILY_SCENES` removes no scene, so someone who is then over it waits until they're under.
 - A scene can't be edited or deleted. A corrected one is a new submission.
 - Notices have fixed words. Reviewers and custodians can't add their own, which might describe a secret room.
 - A designer knows of their own scenes and the practice ones, and gets 404 for the rest. Reviewers and custodians know of them all.
-- Once a scene's review is over, or it's been returned, not even its designer is shown its layout, unless it joins the practice collection. It may be a draft or a copy of a secret room.
+- Once a scene's review is over, or it's been returned or withdrawn, not even its designer is shown its layout, unless it joins the practice collection. It may be a draft or a copy of a secret room.
 - Designers and reviewers don't get a release's test report, since its counts could show where a room went. For the same reason, a release with nothing new is allowed.
 - A person has one role at most, and a change of role applies at once. The admin can't hold one, but is trusted: they could give one to a second account of their own.
 - A replaced admin's password and tokens still work, as an ordinary person's.
