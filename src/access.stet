@@ -82,13 +82,13 @@ fn Viewer.knows_of(self, scene: Scene) -> Bool {
   @role is not :designer or scene.designer == @id or scene.stage.collection() == :practice
 }
 
-// A scene that was turned down may have the same room as a secret one, as an earlier draft does, so
-// its layout isn't shown again.
+// A scene that was turned down or withdrawn may have the same room as a secret one, as an earlier
+// draft does, so its layout isn't shown again.
 fn Viewer.sees_layout(self, scene: Scene) -> Bool {
   match scene.stage {
     :in_review => true
     :accepted(collection, _) => @sees(collection)
-    :returned(_) | :rejected(_) | :approved | :declined => @role is :custodian
+    :returned(_) | :rejected(_) | :approved | :declined | :withdrawn => @role is :custodian
   }
 }
 

@@ -35,6 +35,7 @@ pub type Stage =
   | approved
   | declined
   | accepted(collection: Collection, first_release: Int)
+  | withdrawn
 
 pub fn Stage.collection(self) -> Collection? {
   if self is :accepted(collection, _) { collection } else { none }
@@ -65,11 +66,11 @@ pub fn Stage.notice(self) -> Notice? {
     :rejected(flaw) => Notice { reason: flaw.name, message: flaw.message }
     // Giving no reason hides which of these scenes were copies of a secret room.
     :declined => Notice { reason: "not_selected", message: "The scene wasn't selected." }
-    :in_review | :approved | :accepted(_, _) => none
+    :in_review | :approved | :accepted(_, _) | :withdrawn => none
   }
 }
 
-pub type Status = returned | in_review | rejected | approved | declined | accepted
+pub type Status = returned | in_review | rejected | approved | declined | accepted | withdrawn
 
 pub fn Stage.status(self) -> Status {
   match self {
@@ -79,5 +80,6 @@ pub fn Stage.status(self) -> Status {
     :approved => :approved
     :declined => :declined
     :accepted(_, _) => :accepted
+    :withdrawn => :withdrawn
   }
 }

@@ -150,5 +150,11 @@ fn State.allows_step(self, person: Str, was: Scene?, now: Scene?) -> Bool {
         and earlier.reviewer != person
         and scene == Scene { ..earlier, stage: scene.stage, custodian: person }
     }
+    :withdrawn => {
+      earlier.stage is :in_review | :approved
+        and role == :designer
+        and person == earlier.designer
+        and scene == Scene { ..earlier, stage: :withdrawn }
+    }
   }
 }

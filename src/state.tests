@@ -126,6 +126,17 @@ test "a scene is placed once, after its review, by a custodian who is new to it"
   expect rule_against(before, promoted, placed_by(promoted, :declined)) == out_of_turn
 }
 
+test "only its designer withdraws a scene, and that changes nothing else" {
+  waiting = each(submitted, approved)
+  withdrawn = Scene { ..waiting, stage: :withdrawn }
+  var before = holding(waiting)
+  before.roles.put("dan", :designer)
+  expect rule_against(before, "dee", withdrawn) is none
+  expect rule_against(before, each("dan", "rae", "cy", "admin"), withdrawn) == out_of_turn
+  expect rule_against(before, "dan", Scene { ..withdrawn, designer: "dan" }) == out_of_turn
+  expect rule_against(before, "dee", Scene { ..withdrawn, kind: :office }) == out_of_turn
+}
+
 const stages: List<Stage> = [
   :returned(:goal_unreachable),
   :in_review,
@@ -134,6 +145,7 @@ const stages: List<Stage> = [
   :declined,
   :accepted(:practice, 1),
   :accepted(:test, 1),
+  :withdrawn,
 ]
 
 test "of all moves between stages, by any role, only the steps in turn are allowed" {
@@ -171,6 +183,24 @@ test "of all moves between stages, by any role, only the steps in turn are allow
     "custodian: approved to accepted",
     "custodian: approved to accepted",
   ]
+}
+
+test "of all moves of their own scene, in any role, a person may only withdraw one that's waiting" {
+  var allowed = List<Text>()
+  for role in Role.all {
+    var state = State {}
+    state.roles.put("dee", role)
+    for stage in stages {
+      for earlier in stages {
+        was = Scene { ..submitted, stage: earlier }
+        if state.allows_step("dee", was, Scene { ..was, stage }) {
+          allowed.push("{role.name}: {earlier.status().name} to {stage.status().name}")
+        }
+      }
+    }
+  }
+
+  expect allowed == ["designer: in_review to withdrawn", "designer: approved to withdrawn"]
 }
 
 test "a room and its copies are on one side of the divide" {
