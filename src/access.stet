@@ -98,9 +98,7 @@ fn State.summary(self, viewer: Viewer, id: Str, scene: Scene) -> SceneView {
     result.collection != :test and result.copy_of?.collection != :test
   }
 
-  // To an outsider, a secret scene is still waiting for the custodian.
-  is_hidden = scene.stage.collection() is some(collection) and not viewer.sees(collection)
-  stage: Stage = if is_hidden { :approved } else { scene.stage }
+  stage = if viewer.sees(:test) { scene.stage } else { scene.outward_stage() }
   SceneView {
     id,
     title: scene.title,

@@ -54,6 +54,17 @@ pub data Scene {
   // How many scenes were saved before it, which orders those from one millisecond. Those from
   // earlier builds have 0.
   sequence: Int = 0,
+  // Its designer withdrew it after it had joined the test collection, where it stays. Refusing
+  // would have told them that it's there.
+  seems_withdrawn: Bool = false,
+} where not seems_withdrawn or stage is :accepted(:test, _)
+
+// The stage that anyone but a custodian is told of. To them, a test scene was never accepted.
+pub fn Scene.outward_stage(self) -> Stage {
+  match @stage {
+    :accepted(:test, _) => if @seems_withdrawn { :withdrawn } else { :approved }
+    else => @stage
+  }
 }
 
 // Why a scene was turned down. Notices have fixed words, so that neither the service nor a person

@@ -5,9 +5,9 @@ part of state
 import ./inspection { Inspection }
 import ./scene { Flaw }
 
-// Two States that differ only in secrets: which approved scenes are in the test collection, the
-// layouts of scenes that are neither in review nor in practice, and the reports on the test side.
-// That a scene is a copy of a practice room is no secret.
+// Two States that differ only in secrets: which of the scenes that seem approved or withdrawn are
+// in the test collection, the layouts of scenes that are neither in review nor in practice, and the
+// reports on the test side. That a scene is a copy of a practice room is no secret.
 spec fn State.looks_like(self, other: State) -> Bool {
   @quota == other.quota
     and (every person: Text { @roles.row(person) == other.roles.row(person) })
@@ -29,15 +29,25 @@ spec fn State.has_like_scene(self, other: State, id: Text) -> Bool {
     fingerprint: ours.fingerprint,
     custodian: ours.custodian,
     sequence: ours.sequence,
+    seems_withdrawn: ours.seems_withdrawn,
   }
-    and (ours.stage == theirs.stage or (may_be_secret(ours) and may_be_secret(theirs)))
+    and has_like_stage(ours, theirs)
     and @practice_room(ours.fingerprint) == other.practice_room(theirs.fingerprint)
     and if ours.stage is :in_review | :accepted(:practice, _) {
       @layouts.row(id) == other.layouts.row(id)
     }
 }
 
-spec fn may_be_secret(scene: Scene) -> Bool { scene.stage is :approved | :accepted(:test, _) }
+spec fn has_like_stage(ours: Scene, theirs: Scene) -> Bool {
+  was_withdrawn(ours) == was_withdrawn(theirs)
+    and (ours.stage == theirs.stage or (may_be_secret(ours) and may_be_secret(theirs)))
+}
+
+spec fn was_withdrawn(scene: Scene) -> Bool { scene.stage is :withdrawn or scene.seems_withdrawn }
+
+spec fn may_be_secret(scene: Scene) -> Bool {
+  scene.stage is :approved | :withdrawn | :accepted(:test, _)
+}
 
 spec fn State.has_like_release(self, other: State, number: Int) -> Bool {
   ours = @releases.row(number) else return other.releases.row(number) is none

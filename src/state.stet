@@ -92,8 +92,8 @@ pub State is saved_state.Stored {
     proved require kept_divide
 
     // Look-alikes from an earlier build may be on opposite sides, so this isn't in `is_valid`.
-    kept_apart = scenes.all_changes(before.scenes, (id, _, now) => {
-      scene = now else return true
+    kept_apart = scenes.all_changes(before.scenes, (id, was, now) => {
+      scene = at_new_stage(was, now) else return true
       collection = scene.stage.collection() else return true
       not after.finds_look_alike(id, scene, collection.other())
     })
@@ -110,8 +110,8 @@ pub State is saved_state.Stored {
     kept_numbers = tx.keeps_rule("a custodian adds each release, with the next number", numbered)
     proved require kept_numbers
 
-    joins_next = scenes.all_changes(before.scenes, (_, _, now) => {
-      some(:accepted(_, first_release)) = now?.stage else return true
+    joins_next = scenes.all_changes(before.scenes, (_, was, now) => {
+      some(:accepted(_, first_release)) = at_new_stage(was, now)?.stage else return true
       first_release == before.releases.size() + 1
     })
 
@@ -126,6 +126,11 @@ pub State is saved_state.Stored {
   }
 }
 
+// A changed scene's record, unless the change left it at the same stage.
+fn at_new_stage(was: Scene?, now: Scene?) -> Scene? {
+  if was?.stage == now?.stage { none } else { now }
+}
+
 // Whether this person may change a scene's record in this way. None stands for no record.
 fn State.allows_step(self, person: Str, was: Scene?, now: Scene?) -> Bool {
   scene = now else return false
@@ -135,6 +140,7 @@ fn State.allows_step(self, person: Str, was: Scene?, now: Scene?) -> Bool {
       and scene.designer == person
       and scene.stage is :in_review | :returned(_)
 
+  is_its_designer = role == :designer and person == earlier.designer
   match scene.stage {
     :returned(_) | :in_review => false
     :rejected(_) | :approved => {
@@ -142,6 +148,9 @@ fn State.allows_step(self, person: Str, was: Scene?, now: Scene?) -> Bool {
         and role == :reviewer
         and person != earlier.designer
         and scene == Scene { ..earlier, stage: scene.stage, reviewer: person }
+    }
+    :accepted(:test, _) if scene.seems_withdrawn => {
+      is_its_designer and earlier == Scene { ..scene, seems_withdrawn: false }
     }
     :declined | :accepted(_, _) => {
       earlier.stage is :approved
@@ -152,8 +161,7 @@ fn State.allows_step(self, person: Str, was: Scene?, now: Scene?) -> Bool {
     }
     :withdrawn => {
       earlier.stage is :in_review | :approved
-        and role == :designer
-        and person == earlier.designer
+        and is_its_designer
         and scene == Scene { ..earlier, stage: :withdrawn }
     }
   }

@@ -265,3 +265,40 @@ test "an accepted scene joins the next release" {
   expect rule_against(before, "cy", placed_by("cy", :accepted(:test, each(1, 3))))
     == "an accepted scene joins the next release"
 }
+
+const secret = placed_by("cy", :accepted(:test, 1))
+const seemingly_withdrawn = Scene { ..secret, seems_withdrawn: true }
+
+test "only its designer makes a test scene seem withdrawn, for good, and it stays where it is" {
+  var before = holding(secret)
+  before.roles.put("dan", :designer)
+  before.rooms.put("galley", KnownRoom { collection: :test, first_scene: "s" })
+  expect rule_against(before, "dee", seemingly_withdrawn) is none
+  expect rule_against(before, each("dan", "rae", "cy", "admin"), seemingly_withdrawn) == out_of_turn
+  expect rule_against(before, "dee", Scene { ..seemingly_withdrawn, stage: :accepted(:test, 2) })
+    == out_of_turn
+
+  for person in ["dee", "cy"] {
+    expect rule_against(holding(approved), person, seemingly_withdrawn) == out_of_turn
+    expect rule_against(holding(seemingly_withdrawn), person, secret) == out_of_turn
+  }
+}
+
+test "a test scene can seem withdrawn after its release, and across from an older look-alike" {
+  var before = holding(secret)
+  before.releases.put(1, release)
+  before.scenes.put("m", Scene { ..placed_by("cy", :accepted(:practice, 1)), fingerprint: "moved" })
+  before.layouts.put("s", samples.scene_a)
+  before.layouts.put("m", samples.scene_m())
+  before.rooms.put("galley", KnownRoom { collection: :test, first_scene: "s" })
+  expect rule_against(before, "dee", seemingly_withdrawn) is none
+}
+
+test "a test scene that seems withdrawn is shown as a withdrawn one, except to a custodian" {
+  state = holding(seemingly_withdrawn)
+  withdrawn = Scene { ..approved, stage: :withdrawn }
+  for (person, apparent) in [("dee", withdrawn), ("rae", withdrawn), ("cy", secret)] {
+    viewer = state.viewer(person)
+    expect state.show_scene(viewer, "s") == holding(apparent).show_scene(viewer, "s")
+  }
+}
