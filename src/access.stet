@@ -34,6 +34,12 @@ fn Viewer.must_be_new_to(self, scene: Scene) {
   }
 }
 
+// Someone else's scene is refused as an unknown id is, even one that the viewer may read.
+fn State.own_scene(self, viewer: Viewer, id: Str) -> Scene {
+  if @scenes.get(id) is some(scene) and scene.designer == viewer.id { return scene }
+  fail error.not_found()
+}
+
 pub data SceneView is Json {
   id: Text,
   title: Text,

@@ -49,6 +49,25 @@ pub fn State.submit(edit self, tx: Tx, id: Str, inspection: Inspection) -> Scene
   @summary(viewer, id, scene)
 }
 
+// A test scene is answered as the approved one that it seems to be, but stays in its collection.
+pub fn State.withdraw(edit self, tx: Tx, id: Str) -> SceneView {
+  viewer = @viewer(tx.user_id)
+  viewer.must_be(:designer)
+  var scene = @own_scene(viewer, id)
+  if scene.outward_stage() is not (:in_review | :approved) {
+    fail error.conflict("The scene isn't waiting for anyone.", code: "wrong_stage")
+  }
+
+  if scene.stage is :accepted(:test, _) {
+    scene.seems_withdrawn = true
+  } else {
+    scene.stage = :withdrawn
+  }
+
+  @scenes.put(id, scene)
+  @summary(viewer, id, scene)
+}
+
 // Approves the scene as realistic, unless the reviewer found a flaw.
 pub fn State.review(edit self, tx: Tx, id: Str, flaw: Flaw?) -> SceneView {
   claim succeeds == (old self).may_judge(tx.user_id, :reviewer, id, :in_review)

@@ -887,6 +887,154 @@ test "of ten scenes sent at once, only as many are saved as the quota allows" wi
   })
 }
 
+fn withdraw(designer: TestClient, path: Str) -> Reply { designer.post("{path}/withdraw", "") }
+
+fn is_wrong_stage(reply: Reply) -> Bool {
+  reply.status() == 409 and reply.text_at("error") == "wrong_stage"
+}
+
+test "a scene that's withdrawn in review leaves the queue, and can't be reviewed" with scenarios {
+  with_server(() => {
+    team = Team()
+    a = team.submitted(design_of(scene_a))
+    reply = withdraw(team.designer, a)
+    expect reply.status() == 200 and reply.text_at("status") == "withdrawn"
+    expect not reply.contains("notice") and not reply.contains("layout")
+    for _ in 0..2 {
+      expect listed(team.reviewer.get("/queue")).is_empty()
+      expect is_wrong_stage(approve(team.reviewer, a))
+      expect is_wrong_stage(team.reviewer.post("{a}/reject", `{"reason":"wrong_kind"}`))
+      expect team.designer.get("/scenes").json_at("scenes") == "[{reply.body}]"
+      for person in [team.designer, team.reviewer] { expect person.get(a).body == reply.body }
+      expect team.custodian.get(a).json_at("layout") == json.encode(scene_a)
+      kill()
+      start([])
+    }
+  })
+}
+
+test "a scene that's withdrawn once approved leaves the queue, and can't be placed" with scenarios {
+  with_server(() => {
+    team = Team()
+    a = team.approved(design_of(scene_a))
+    expect listed(team.custodian.get("/queue")) == [a]
+    expect withdraw(team.designer, a).status() == 200
+    expect listed(team.custodian.get("/queue")).is_empty()
+    for side in ["practice", "test"] { expect is_wrong_stage(accept(team.custodian, a, side)) }
+    expect is_wrong_stage(team.custodian.post("{a}/decline", ""))
+
+    expect team.publish().int_at("number") == 1
+    for side in ["practice", "test"] {
+      expect listed(team.custodian.get("/releases/1/{side}")).is_empty()
+    }
+  })
+}
+
+test "a withdrawn scene is listed as similar, but keeps no room out" with scenarios {
+  with_server(() => {
+    team = Team()
+    a = team.submitted(design_of(scene_a))
+    expect withdraw(team.designer, a).status() == 200
+    m = team.approved(design_of(scene_m()))
+    similar = team.custodian.get("{m}/similar")
+    expect likenesses(similar) == [(a, 84)] and similar.text_at("scenes.0.status") == "withdrawn"
+    expect accept(team.custodian, m, "practice").status() == 200
+
+    again = submit(team.designer, design_of(scene_a))
+    expect again.status() == 201 and again.text_at("status") == "in_review"
+  })
+}
+
+test "a scene that isn't waiting can't be withdrawn, and stays as it was" with scenarios {
+  with_server(() => {
+    team = Team()
+    (rejected, declined) = (team.submitted(design(galley)), team.approved(design(galley)))
+    _ = team.reviewer.post("{rejected}/reject", `{"reason":"wrong_kind"}`)
+    _ = team.custodian.post("{declined}/decline", "")
+    withdrawn = team.submitted(design(galley))
+    _ = withdraw(team.designer, withdrawn)
+    scenes = [
+      (team.submitted(design(walled)), "returned"),
+      (rejected, "rejected"),
+      (declined, "declined"),
+      (team.accepted(design(galley), "practice"), "accepted"),
+      (withdrawn, "withdrawn"),
+    ]
+    for (path, status) in scenes {
+      before = team.custodian.get(path)
+      expect before.text_at("status") == status
+      expect is_wrong_stage(withdraw(team.designer, path))
+      expect team.custodian.get(path).body == before.body
+    }
+  })
+}
+
+test "only the person who submitted a scene withdraws it, and only as a designer" with scenarios {
+  with_server(() => {
+    team = Team()
+    a = team.submitted(design_of(scene_a))
+    dan = hire(team.admin, "dan", "designer")
+    unknown = withdraw(dan, "/scenes/none")
+    expect unknown.status() == 404
+    for path in [a, team.accepted(design(study), "practice")] {
+      reply = withdraw(dan, path)
+      expect reply.status() == 404 and reply.body == unknown.body
+    }
+
+    for person in [team.reviewer, team.custodian, team.admin, sign_up("sam")] {
+      for path in [a, "/scenes/none"] { expect withdraw(person, path).status() == 403 }
+    }
+
+    expect withdraw(anonymous(), a).status() == 401
+    for (role, status) in [("reviewer", 403), ("designer", 200)] {
+      _ = appoint(team.admin, "dee", role)
+      expect withdraw(team.designer, a).status() == status
+    }
+  })
+}
+
+test "withdrawing works at the quota and can be retried, and the scene still counts"
+    with scenarios {
+  with_server(() => {
+    start(["DAILY_SCENES=1"])
+    team = Team()
+    a = team.submitted(design_of(scene_a))
+    retrying = team.designer.with_header("idempotency-key", "key")
+    (first, second) = (withdraw(retrying, a), withdraw(retrying, a))
+    expect first.status() == 200 and second.status() == 200 and second.body == first.body
+    expect is_wrong_stage(withdraw(team.designer, a))
+
+    refused = submit(team.designer, design_of(scene_m()))
+    expect refused.status() == 429 and refused.text_at("error") == "quota_reached"
+  })
+}
+
+test "a test scene seems to be withdrawn, but stays in its collection and in releases"
+    with scenarios {
+  with_server(() => {
+    team = Team()
+    a = team.accepted(design_of(scene_a), "test")
+    (before, release) = (team.custodian.get(a), team.publish())
+    reply = withdraw(team.designer, a)
+    expect reply.status() == 200 and reply.text_at("status") == "withdrawn"
+
+    kill()
+    start([])
+    for person in [team.designer, team.reviewer] { expect person.get(a).body == reply.body }
+    expect is_wrong_stage(withdraw(team.designer, a))
+    expect team.custodian.get(a).body == before.body
+    expect team.publish().json_at("test") == release.json_at("test")
+    for list in ["/collections/test", "/releases/1/test", "/releases/2/test"] {
+      expect listed(team.custodian.get(list)) == [a]
+    }
+
+    for (layout, refusal) in [(scene_a, "crosses_divide"), (scene_m(), "too_similar")] {
+      corrected = team.approved(design_of(layout))
+      expect accept(team.custodian, corrected, "practice").text_at("error") == refusal
+    }
+  })
+}
+
 fn try_login(name: Str, password: Str) -> Reply {
   anonymous().post("/login", json.object().put("name", name).put("password", password).finish())
 }

@@ -1,4 +1,4 @@
-// The routes for submitting, judging and reading scenes.
+// The routes for submitting, withdrawing, judging and reading scenes.
 import codec
 import error
 import json { Json }
@@ -16,6 +16,7 @@ pub fn add_routes(edit router: http.Router<Text>) {
   router.read("GET /scenes", list_own)
   router.read("GET /queue", list_queue)
   router.read("GET /collections/:collection", list_collection)
+  router.write("POST /scenes/:id/withdraw", withdraw)
   router.write("POST /scenes/:id/approve", approve)
   router.write("POST /scenes/:id/reject", reject)
   router.write("POST /scenes/:id/decline", decline)
@@ -65,6 +66,10 @@ fn list_collection(
   paging: Paging,
 ) -> ScenePage {
   database.read(request, state => state.collection(state.viewer(caller.id), collection, paging))
+}
+
+fn withdraw(caller: SignedIn<Text>, request: Request, id: Str) -> Response {
+  database.write(request, caller, (state, tx) => http.json_of(200, state.withdraw(tx, id)))
 }
 
 fn approve(caller: SignedIn<Text>, request: Request, id: Str) -> Response {
