@@ -1035,6 +1035,46 @@ test "a test scene seems to be withdrawn, but stays in its collection and in rel
   })
 }
 
+test "when a scene is withdrawn and accepted into practice at once, only one succeeds"
+    with scenarios {
+  accepting = each(0, 1)
+  with_server(() => {
+    team = Team()
+    a = team.approved(design_of(scene_a))
+    replies = simulate(only: [], () => tasks.map_index(2, i => {
+      if i == accepting {
+        accept(team.custodian, a, "practice")
+      } else {
+        withdraw(team.designer, a)
+      }
+    }))
+
+    expect replies.any(it => it.status() == 200) and replies.any(it => is_wrong_stage(it))
+    is_accepted = replies[accepting].status() == 200
+    expect listed(team.designer.get("/collections/practice")).has(a) == is_accepted
+    expect team.designer.get(a).text_at("status")
+      == if is_accepted { "accepted" } else { "withdrawn" }
+  })
+}
+
+test "whatever fails, a scene that's withdrawn as it's being judged stays withdrawn"
+    with scenarios {
+  set_time_limit(5m)
+  with_server(() => {
+    team = Team()
+    a = team.submitted(design_of(scene_a))
+    replies = simulate(() => tasks.map_index(2, i => {
+      if i == 1 { return withdraw(team.designer, a) }
+      _ = approve(team.reviewer, a)
+      accept(team.custodian, a, "practice")
+    }))
+
+    status = team.custodian.get(a).text_at("status")
+    if replies[0].end is :status(200) { expect status == "accepted" }
+    if replies[1].end is :status(200) { expect status == "withdrawn" }
+  })
+}
+
 fn try_login(name: Str, password: Str) -> Reply {
   anonymous().post("/login", json.object().put("name", name).put("password", password).finish())
 }
@@ -1315,7 +1355,7 @@ fn try_to_judge(outsider: TestClient, path: Str) {
   _ = outsider.post("{path}/decline", "")
 }
 
-// Each of the next five runs in two worlds. The outsiders then try every route, and the test fails
+// Each of the next six runs in two worlds. The outsiders then try every route, and the test fails
 // if they're sent anything different.
 test "no route tells an outsider that a scene joined the test collection" with scenarios {
   set_time_limit(5m)
@@ -1330,6 +1370,26 @@ test "no route tells an outsider that a scene joined the test collection" with s
     )
     for outsider in [team.designer, team.reviewer, anonymous()] { try_to_judge(outsider, path) }
     _ = team.submitted(design(mirrored_galley))
+    _ = team.publish()
+  })
+}
+
+test "withdrawing a scene tells no outsider whether it had joined the test collection"
+    with scenarios {
+  set_time_limit(5m)
+  two_worlds.run(with_server, worlds => {
+    team = Team().after_password_request()
+    path = team.approved(design(galley))
+    _ = worlds.secretly(
+      owner: team.custodian,
+      outsiders: [team.designer, team.reviewer],
+      () => accept(team.custodian, path, "test"),
+    )
+    _ = team.publish()
+    retrying = team.designer.with_header("idempotency-key", "key")
+    for designer in [retrying, retrying, team.designer] { _ = withdraw(designer, path) }
+    for outsider in [team.designer, team.reviewer] { try_to_judge(outsider, path) }
+    _ = team.submitted(design(galley))
     _ = team.publish()
   })
 }
@@ -1419,6 +1479,7 @@ fn Team.hide_everywhere(self, grid: Grid) -> Reply {
   _ = @submitted(design(grid, deliberately_unreachable: true))
   _ = @reviewer.post("{@submitted(design(grid))}/reject", `{"reason":"wrong_kind"}`)
   _ = @approved(design(grid))
+  _ = withdraw(@designer, @submitted(design(grid)))
   _ = @custodian.post("{@approved(design(grid))}/decline", "")
   accept(@custodian, @approved(design(grid)), "test")
 }
@@ -1453,6 +1514,7 @@ fn set_up_team(name: Str) -> Customer {
   _ = team.submitted(design(rotated_galley))
   _ = team.reviewer.post("{team.submitted(design(study))}/reject", `{"reason":"wrong_kind"}`)
   _ = team.approved(design(mirrored_galley))
+  _ = withdraw(team.designer, team.submitted(design(study)))
   _ = team.custodian.post("{team.approved(design(study))}/decline", "")
   _ = team.accepted(design(galley), "test")
   _ = team.accepted(design(study), "practice")
@@ -1496,6 +1558,7 @@ type Pick = Int where 0 <= it < 4
 type Action =
   | submit(Drawing, Kind, is_declared: Bool)
   | judge(Pick, Verdict)
+  | withdraw(Pick)
   | admit(Drawing, Kind, is_secret: Bool)
   | publish
   | crash
@@ -1503,7 +1566,14 @@ type Action =
 type Actions = List<Action> where it.size <= 24
 
 // A stage is a status, or the collection of an accepted scene.
-data ModelScene { path: Text, drawing: Drawing, kind: Kind, stage: Text }
+data ModelScene {
+  path: Text,
+  drawing: Drawing,
+  kind: Kind,
+  stage: Text,
+  was_withdrawn: Bool = false,
+}
+
 data Model { scenes: List<ModelScene> = [], releases: List<List<ModelScene>> = [] }
 
 fn Model.submit(edit self, team: Team, drawing: Drawing, kind: Kind, is_declared: Bool) {
@@ -1538,10 +1608,33 @@ fn Model.judge(edit self, team: Team, at: Int, verdict: Verdict) {
   }
 }
 
+// The status that its designer is shown.
+fn ModelScene.shown_status(self) -> Text {
+  if @was_withdrawn { return "withdrawn" }
+  match @stage {
+    "practice" => "accepted"
+    "test" => "approved"
+    else => @stage
+  }
+}
+
+fn Model.withdraw(edit self, team: Team, at: Int) {
+  edit scene = @scenes[at]
+  reply = withdraw(team.designer, scene.path)
+  if scene.shown_status() is "in_review" | "approved" {
+    expect reply.status() == 200
+    scene.was_withdrawn = true
+    if scene.stage != "test" { scene.stage = "withdrawn" }
+  } else {
+    expect is_wrong_stage(reply)
+  }
+}
+
 fn Model.act(edit self, team: Team, action: Action) {
   match action {
     :submit(drawing, kind, is_declared) => @submit(team, drawing, kind, is_declared)
     :judge(age, verdict) => if age < @scenes.size { @judge(team, @scenes.size - 1 - age, verdict) }
+    :withdraw(age) => if age < @scenes.size { @withdraw(team, @scenes.size - 1 - age) }
     :admit(drawing, kind, is_secret) => {
       @submit(team, drawing, kind, is_declared: not drawing.is_passable)
       @judge(team, @scenes.size - 1, :approve)
@@ -1586,6 +1679,10 @@ fn expect_release(reader: TestClient, number: Int, collection: Str, scenes: [Mod
 }
 
 fn Model.expect_same_lists(self, team: Team) {
+  for scene in @scenes {
+    expect team.designer.get(scene.path).text_at("status") == scene.shown_status()
+  }
+
   expect all_listed(team.designer, "/scenes") == @scenes.map(it => it.path).sorted()
   expect all_listed(team.reviewer, "/queue") == paths_at(@scenes, "in_review")
   expect all_listed(team.custodian, "/queue") == paths_at(@scenes, "approved")
