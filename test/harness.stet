@@ -55,6 +55,15 @@ data SimilarPage is Json { scenes: List<Similar> }
 
 pub data Team { designer: web.Client, reviewer: web.Client, custodian: web.Client }
 
+// The people who are in the older builds' data.
+pub fn Team.log_in() -> Team {
+  Team {
+    designer: enter("/login", "dee"),
+    reviewer: enter("/login", "rae"),
+    custodian: enter("/login", "cy"),
+  }
+}
+
 // Returns the new scene's id.
 pub fn Team.approved(self, layout: Layout) -> Text {
   id = @designer.post_json<Scene>("/scenes", json.encode(Design { layout })).id
@@ -68,6 +77,12 @@ pub fn Team.accept(self, id: Str, collection: Str) -> Text {
   call = web.Request { method: "POST", body: :json(body), effect: :once }
   :response(reply) = @custodian.send("/scenes/{id}/accept", call) else panic("there was no reply")
   json.parse(reply.body).at(if reply.status == 200 { "status" } else { "error" }).text()
+}
+
+// Returns the status that the designer is told.
+pub fn Team.withdraw(self, id: Str) -> Text {
+  reply = @designer.request("/scenes/{id}/withdraw", web.Request { method: "POST" })
+  json.decode<Scene>(reply.body).status
 }
 
 pub fn Team.similar(self, id: Str) -> List<(Text, Int)> {

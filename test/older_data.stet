@@ -5,7 +5,7 @@ import exec
 import io
 import json { Json }
 import web
-import ./harness { Cell, Layout, Scene, Team, enter, start }
+import ./harness { Cell, Layout, Scene, Team, start }
 
 const saved_files = embed "older_data/"
 const a = "8f84d648fa6bd61ac738910fb7db30b1"
@@ -32,12 +32,7 @@ fn main() {
   io.make_folders("data")
   for (name, contents) in saved_files { io.save("data/{name}", contents) }
   server = start()
-  team = Team {
-    designer: enter("/login", "dee"),
-    reviewer: enter("/login", "rae"),
-    custodian: enter("/login", "cy"),
-  }
-
+  team = Team.log_in()
   if team.similar(a) != [(m, 84)] or team.similar(m) != [(a, 84)] {
     panic("the older scenes don't list each other")
   }
@@ -50,6 +45,7 @@ fn main() {
   (left, right) = (Cell { row: 0, column: 0 }, Cell { row: 0, column: 1 })
   bare = team.approved(Layout { grid: [".."], start: left, goal: right, robot_width: 1 })
   if team.accept(bare, "practice") != "accepted" { panic("the older pair stopped other work") }
+  if team.withdraw(a) != "withdrawn" { panic("the older test scene doesn't seem withdrawn") }
 
   _ = team.custodian.request("/releases", web.Request { method: "POST" })
   if listed(team, "/releases/2/test") != [a] or listed(team, "/releases/2/practice") != [m, bare] {
