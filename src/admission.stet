@@ -51,6 +51,22 @@ pub fn State.submit(edit self, tx: Tx, id: Str, inspection: Inspection) -> Scene
 
 // A test scene is answered as the approved one that it seems to be, but stays in its collection.
 pub fn State.withdraw(edit self, tx: Tx, id: Str) -> SceneView {
+  claim succeeds == (old self).may_withdraw(tx.user_id, id)
+  claim if fails { identical(self, old self) }
+  claim if succeeds {
+    result.status is :withdrawn and result.notice is none and result.layout is none
+  }
+
+  claim if succeeds and (old self).scenes.row(id) is some(earlier) {
+    @scenes.differs_only_at((old self).scenes, id)
+      and @scenes.row(id) is some(saved)
+      and if earlier.stage is :accepted(:test, _) {
+        saved.seems_withdrawn and saved.stage == earlier.stage
+      } else {
+        saved.stage is :withdrawn
+      }
+  }
+
   viewer = @viewer(tx.user_id)
   viewer.must_be(:designer)
   var scene = @own_scene(viewer, id)
@@ -158,6 +174,15 @@ spec fn State.may_judge(self, person: Str, role: Role, id: Str, stage: Stage) ->
     and scene.stage == stage
     and scene.designer != person
     and scene.reviewer != person
+}
+
+// The person is a designer who submitted the scene, and for all they know it's still waiting.
+spec fn State.may_withdraw(self, person: Str, id: Str) -> Bool {
+  @roles.row(person) == :designer
+    and @scenes.row(id) is some(scene)
+    and scene.designer == person
+    and scene.stage is :in_review | :approved | :accepted(:test, _)
+    and not scene.seems_withdrawn
 }
 
 // The scene's room already belongs to the other collection.

@@ -43,8 +43,6 @@ spec fn has_like_stage(ours: Scene, theirs: Scene) -> Bool {
     and (ours.stage == theirs.stage or (may_be_secret(ours) and may_be_secret(theirs)))
 }
 
-spec fn was_withdrawn(scene: Scene) -> Bool { scene.stage is :withdrawn or scene.seems_withdrawn }
-
 spec fn may_be_secret(scene: Scene) -> Bool {
   scene.stage is :approved | :withdrawn | :accepted(:test, _)
 }
@@ -119,6 +117,17 @@ proof fn quota_used_is_no_secret(one: State, other: State, person: Str, now: Mom
     pigeonhole(ours.keys(), id => id, theirs.keys())
     pigeonhole(theirs.keys(), id => id, ours.keys())
   }
+}
+
+pub fn withdrawing_keeps_secrets(
+  edit one: State,
+  edit other: State,
+  tx: Tx,
+  id: Str,
+) -> ProofOnly<Bool> fails nothing {
+  claim result
+
+  agree(edit one, edit other, tx, state => state.withdraw(tx, id))
 }
 
 pub fn reviewing_keeps_secrets(

@@ -1,5 +1,6 @@
 // The stored data, and the rules that every change to it follows.
 part access, admission, divide, listings, look_alikes, quota, releases, reports, secrecy, valid
+part withdrawals
 
 import server/saved_state { Tx }
 import server/store
@@ -82,8 +83,8 @@ pub State is saved_state.Stored {
     proved require kept_layouts
 
     on_one_side = rooms.all_old_rows(before.rooms, _ => false)
-      and scenes.all_changes(before.scenes, (_, _, now) => {
-        scene = now else return true
+      and scenes.all_changes(before.scenes, (_, was, now) => {
+        scene = at_new_stage(was, now) else return true
         collection = scene.stage.collection() else return true
         rooms.get(scene.fingerprint)?.collection == collection
       })
@@ -119,6 +120,8 @@ pub State is saved_state.Stored {
     proved require kept_releases
 
     if not tx.skips_proof {
+      proved require after.withdraws_only_own(before, tx.user_id)
+      proved require after.keeps_withdrawn(before)
       proved require after.has_same_releases(before)
       proof same_scenes_give_same_reports(before, after)
       proved require if before.is_valid() { after.is_valid() }
