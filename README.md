@@ -7,6 +7,8 @@ An HTTP service that reviews simulated rooms for a robot's practice and test col
 3. A **custodian** has it `accepted` into the `practice` collection or the secret `test` one, or `declined`. A room can't join one if the other has a copy of it, even rotated or mirrored, or a look-alike.
 4. The custodian publishes numbered releases, each with a report on the kinds of room that are missing.
 
+While a scene is `in_review` or `approved`, its designer can have it `withdrawn`, for good. **That doesn't remove one that has already joined the test collection.** Such a scene looks `approved` to its designer, and a refusal would give it away. So they get the usual 200, and all but custodians then see it as `withdrawn`, but it stays in the test collection and in releases.
+
 ## Running it
 
     stet build
@@ -84,6 +86,7 @@ After any theft of the admin's password, go through `GET /people`, since the rol
 | `GET /people` | admin | Lists people and their roles |
 | `PUT`, `DELETE /people/:name/role` | admin | Gives a `role`, or takes it away |
 | `POST /scenes` | designer | Submits a scene. A returned one gets 201 too, and has a `notice`. Over the quota, it gets 429 `quota_reached` and isn't saved |
+| `POST /scenes/:id/withdraw` | designer | Withdraws a scene that you submitted. Gets 404 for anyone else's, and 409 `wrong_stage` unless you see it as `in_review` or `approved` |
 | `GET /scenes` | any role | Lists the scenes that you submitted |
 | `GET /scenes/:id` | any role | Shows a scene, with its `layout` if you may see that. `copy_of` names an accepted scene with the same room |
 | `GET /scenes/:id/similar` | custodian | Lists every other scene, of any status, whose `likeness` to this one is 50 or more |
@@ -110,6 +113,7 @@ All of these take the server library's word for sign-in and storage.
 - No scene joins a collection while the other has one whose likeness to it is 60 or more, even one from an earlier build.
 - In every scene that wasn't returned, the robot fits at the start, and either has a route to the goal, or has none and that was declared. The reason saved with a returned scene is true of its layout, and it can never be accepted.
 - A scene is accepted only after a reviewer approved it, by a custodian, and neither is its designer or the other. Only the admin sets roles.
+- Only the person who submitted a scene can withdraw it. Its record never changes after that, so nobody goes on to approve or accept it.
 - No request makes anyone an admin, so none restores one who was replaced. What a start of the server does to admins is only tested.
 - A new scene is dated when it's saved, and never leaves its designer with more scenes under 24 hours old than the quota allows.
 - Releases are numbered from 1 with no gap. Each has exactly the scenes that were accepted before it, and never changes. For both collections, its report has the true count of each kind, and calls a kind missing exactly when it has no such scene.
@@ -125,9 +129,10 @@ The proofs go from an empty store, one change at a time. Nothing goes back over 
 **Of the calls that today's routes make:**
 
 - A fair step is never refused for a rule's sake. Any designer under the quota may submit, and any custodian may publish. A reviewer or a custodian who is new to a scene may judge it when it's their turn, except that it can't be accepted if a scene with the same fingerprint, or a look-alike, is in the other collection. Each decision is saved as it was made.
+- A withdrawal succeeds exactly when the caller is a designer who submitted the scene, and it's in review, approved or in the test collection, and they haven't withdrawn it before. The reply says `withdrawn`, and has no notice or layout. A test scene stays accepted, and any other is saved as withdrawn. A refusal changes nothing.
 - A scene's title, kind, declaration and layout are saved as they were submitted, and aren't altered when it's fetched or listed.
 - A designer or a reviewer who asks for a scene gets its layout exactly when it's in the practice collection, or it's in review and they're a reviewer or its designer. So they only see a test room, or a copy of one, as another scene that's in review.
-- When someone who isn't a custodian now, even the admin or a former custodian, asks for a scene or a release, or tries to submit, judge or publish, the reply or refusal doesn't depend on a secret. Nor does a list's refusal, which scenes belong in a list, or what it says of each. The secrets are which approved scenes are in the test collection, the test reports, and the layouts of scenes that are neither in review nor in practice, apart from which practice room one is a copy of.
+- When someone who isn't a custodian now, even the admin or a former custodian, asks for a scene or a release, or tries to submit, withdraw, judge or publish, the reply or refusal doesn't depend on a secret. Nor does a list's refusal, which scenes belong in a list, or what it says of each. The secrets are which of the scenes that seem approved or withdrawn are in the test collection, the test reports, and the layouts of scenes that are neither in review nor in practice, apart from which practice room one is a copy of.
 - Only a custodian gets a list of similar scenes, and anyone else's refusal depends on no secret. When a scene is considered for that list, it gets an entry exactly if it's another scene with a likeness of 50 or more, and the entry has that likeness.
 - A release is shown with its saved reports, and only a custodian gets the one on the test side.
 
@@ -144,10 +149,11 @@ These stop at the methods of `State`, so a new method needs its own, and a route
 - That a plan is the floor that's joined to the start or the goal, which is compared with a plain model, and that a list of similar scenes considers every scene.
 - That no other reply has a likeness, that data with look-alikes on both sides opens and stops no other work, and that comparing takes under two seconds at 2,000 scenes of 64 by 64 and 200 of 256 by 256.
 - That the routes pass on the real caller and send what `State` returns, and that a scene's status, notice and `copy_of` are right.
+- Which refusal a withdrawal gets, that it can be repeated with its `Idempotency-Key`, and that scenes from earlier builds can be withdrawn.
 - That anyone who can sign up can be given a role, that one admin can't give another a role, and that logging out ends a token.
 - That `DAILY_SCENES` becomes the quota, that its refusal is a 429, and that a repeated submission doesn't count again.
 - That a change of password ends the old one and every earlier token, even during a login, another change or a crash, that the old one is refused as the new one, and that a refused change changes nothing.
 - That a start which adds an admin replaces all the others, even if it crashes, and that any other start changes nobody's power.
-- That no route leaks a secret as it's served, even by a page's cursor or a repeated request. Five scenarios try every route with and without a secret, and among their outsiders are designers, reviewers, the admin, a person with no role and former custodians.
+- That no route leaks a secret as it's served, even by a page's cursor or a repeated request. Six scenarios try every route with and without a secret, and among their outsiders are designers, reviewers, the admin, a person with no role and former custodians.
 - That different rooms have different fingerprints, and that thicker outer walls don't disguise a room. Every room of up to 12 cells is tried, and some larger ones.
 - Malformed input, simultaneous requests, crashes and disk faults, and the largest rooms.

@@ -20,6 +20,8 @@
 //   out.
 // - Anyone but a custodian learns of a likeness. Only `State.similar` gives one, and secrecy.stet
 //   covers it.
+// - Someone withdraws another person's scene, or a withdrawn one goes on to be approved or
+//   accepted. `State.allows_step` refuses both, and withdrawals.stet has every change prove it.
 import cores
 import settings
 import system
