@@ -105,38 +105,46 @@ Whatever concerns the test collection is shown only to custodians. A list takes 
 
 ## What's proved
 
-All of these take the server library's word for sign-in and storage.
+All of these take the server library's word for sign-in and storage. A *person* is an account, so someone with two accounts counts as two people.
 
 **Of the saved data,** after any series of requests, by any route, including one that's added later:
 
-- No two scenes in different collections have grids whose free cells are rotated or mirrored copies of each other. That compares whole grids, so a moved chair, or floor drawn outside the walls, makes a different room.
-- No scene joins a collection while the other has one whose likeness to it is 60 or more, even one from an earlier build.
-- In every scene that wasn't returned, the robot fits at the start, and either has a route to the goal, or has none and that was declared. The reason saved with a returned scene is true of its layout, and it can never be accepted.
-- A scene is accepted only after a reviewer approved it, by a custodian, and neither is its designer or the other. Only the admin sets roles.
-- Only the person who submitted a scene can withdraw it. Its record never changes after that, so nobody goes on to approve or accept it.
-- No request makes anyone an admin, so none restores one who was replaced. What a start of the server does to admins is only tested.
+- A room and its rotated or mirrored copy are never in different collections. That compares the free cells of whole grids, so a moved chair, or floor drawn outside the walls, makes a different room.
+- No scene joins a collection while the other has a look-alike of it, even one from an earlier build.
+- In every scene that wasn't returned, the robot fits at the start, and either has a route to the goal, or has none and that was declared. A returned scene really has the fault that's saved with it, and can never be accepted.
+- A scene is accepted only by a custodian, after a reviewer approved it. Those two and its designer are three different people.
+- Only the admin sets roles.
+- Only the person who submitted a scene can withdraw it, and nobody can approve or accept it afterward. One that had already joined the test collection stays there, and in later releases.
+- No request makes anyone an admin. What's proved is that an existing account is never promoted, so a replaced admin is never restored. That sign-up makes no admin is only tested, and so is what a start of the server does to admins.
 - A new scene is dated when it's saved, and never leaves its designer with more scenes under 24 hours old than the quota allows.
 - Releases are numbered from 1 with no gap. Each has exactly the scenes that were accepted before it, and never changes. For both collections, its report has the true count of each kind, and calls a kind missing exactly when it has no such scene.
 
-The proofs go from an empty store, one change at a time. Nothing goes back over saved rows, so they suppose that those from an earlier build are right, and that the way to work out a fingerprint hasn't changed.
+These proofs begin with an empty store. They suppose that any data from an earlier build is right, and that the way to recognize a copy hasn't changed since.
 
 **Of likeness:**
 
-- Given two plans, it's the best score of the ways above. That a plan has the right cells of its layout is only tested.
+- Given two plans, their likeness is the best score, as "Look-alikes" defines it. Finding a scene's plan is only tested, and every rule on look-alikes relies on that.
 - It's the same in both directions, and rotating or mirroring either plan doesn't change it.
 - No layout can make a comparison panic or go on forever.
 
-**Of the calls that today's routes make:**
+**Of what people can do and see today:**
 
-- A fair step is never refused for a rule's sake. Any designer under the quota may submit, and any custodian may publish. A reviewer or a custodian who is new to a scene may judge it when it's their turn, except that it can't be accepted if a scene with the same fingerprint, or a look-alike, is in the other collection. Each decision is saved as it was made.
-- A withdrawal succeeds exactly when the caller is a designer who submitted the scene, and it's in review, approved or in the test collection, and they haven't withdrawn it before. The reply says `withdrawn`, and has no notice or layout. A test scene stays accepted, and any other is saved as withdrawn. A refusal changes nothing.
-- A scene's title, kind, declaration and layout are saved as they were submitted, and aren't altered when it's fetched or listed.
-- A designer or a reviewer who asks for a scene gets its layout exactly when it's in the practice collection, or it's in review and they're a reviewer or its designer. So they only see a test room, or a copy of one, as another scene that's in review.
-- When someone who isn't a custodian now, even the admin or a former custodian, asks for a scene or a release, or tries to submit, withdraw, judge or publish, the reply or refusal doesn't depend on a secret. Nor does a list's refusal, which scenes belong in a list, or what it says of each. The secrets are which of the scenes that seem approved or withdrawn are in the test collection, the test reports, and the layouts of scenes that are neither in review nor in practice, apart from which practice room one is a copy of.
-- Only a custodian gets a list of similar scenes, and anyone else's refusal depends on no secret. When a scene is considered for that list, it gets an entry exactly if it's another scene with a likeness of 50 or more, and the entry has that likeness.
-- A release is shown with its saved reports, and only a custodian gets the one on the test side.
+- Any designer under the quota may submit, and any custodian may publish.
+- A reviewer or a custodian may judge any scene that's waiting for their role, unless they designed or reviewed it. The only other bar to accepting it is a copy or a look-alike in the other collection. Each decision is saved as it was made.
+- A designer can withdraw their own scene exactly when it looks `in_review` or `approved` to them. The reply says `withdrawn`, and has no notice or layout. A test scene stays accepted, and any other is saved as withdrawn. A refusal changes nothing.
+- A scene's title, kind, declaration and layout aren't altered when it's saved, fetched or listed. That the check of the robot's route passes them on unchanged is only tested.
+- A designer or a reviewer who asks for a scene gets its layout in just two cases: it's in the practice collection, or it's in review and they're a reviewer or its designer. So they only see a test room, or a copy of one, as another scene that's in review.
+- An outsider learns no secret by asking for a scene or a release, or by trying to submit, withdraw, judge or publish: they get the same reply or refusal whatever the secrets are. The same goes for whether they're refused a list, which scenes belong in it, and what it says of each.
+- Only a custodian gets a list of similar scenes, and anyone else's refusal depends on no secret. The check of each scene for that list is proved: another scene passes exactly if its likeness is 50 or more, and is given that likeness. Putting the list together is only tested.
+- A release is shown with its saved reports, and only a custodian gets the one on the test collection.
 
-These stop at the methods of `State`, so a new method needs its own, and a route that sent something else wouldn't be noticed by them. They don't cover what a custodian chooses to do or say, such as declining the copies of a test room. Nor do they cover response times, which do depend very slightly on secrets (see NOTES.md).
+An *outsider* is anyone who isn't a custodian now, even the admin or a former custodian. A test scene's title and kind aren't secret. These are the *secrets*:
+
+- Which of the scenes that look approved or withdrawn are in the test collection.
+- The reports on the test collection.
+- The layout of any scene that's neither in review nor in practice, apart from which practice room it's a copy of.
+
+This last group of proofs covers the code that decides each answer, which is today's methods of `State`. Reading the request and sending the answer are only tested, and a new method needs its own proofs. They don't cover what outsiders can guess from a custodian's choices, such as declining the copies of a test room. Nor do they cover response times, which do depend very slightly on secrets (see NOTES.md).
 
 ## What's checked at run time
 
@@ -155,5 +163,5 @@ These stop at the methods of `State`, so a new method needs its own, and a route
 - That a change of password ends the old one and every earlier token, even during a login, another change or a crash, that the old one is refused as the new one, and that a refused change changes nothing.
 - That a start which adds an admin replaces all the others, even if it crashes, and that any other start changes nobody's power.
 - That no route leaks a secret as it's served, even by a page's cursor or a repeated request. Six scenarios try every route with and without a secret, and among their outsiders are designers, reviewers, the admin, a person with no role and former custodians.
-- That different rooms have different fingerprints, and that thicker outer walls don't disguise a room. Every room of up to 12 cells is tried, and some larger ones.
+- That different rooms aren't taken for copies, and that thicker outer walls don't disguise a room. Every room of up to 12 cells is tried, and some larger ones.
 - Malformed input, simultaneous requests, crashes and disk faults, and the largest rooms.
