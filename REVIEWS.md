@@ -39,3 +39,37 @@ All of it was against the built server.
 - Five kills during writes, which lost nothing that had been answered. A data file cut short and a second server on the same data were both refused.
 - Data written by the build at e311885, which opened and gave the same replies.
 - Accepting across from 1,500 mazes of 256 by 256, which took 1.1 s.
+
+## 2027-01-08, a second review, of 2afc7f9
+
+One more bug, which needs a very large collection. I found no panic, no leaked layout and no copy across the divide. The code hasn't changed since the review above, so its two bugs are still open.
+
+### Bug
+
+**Once accepting a scene takes over 10 seconds, one write by anyone else makes it fail.**
+- Input: with `DAILY_SCENES` raised, accept 15,427 scenes of 256 by 256 into practice. Each was a maze, with a wall in every odd column and a gap in it at the bottom and the top by turns. Have scene A of TICKET.md approved, and accept it into test. One second later, send one other write.
+- Right answer: 200, with the other write waiting. NOTES.md says that accepting "may compute for 30 seconds", and README.md that "other writes wait while one is accepted". On an idle server the same request got 200 in 15.7 s.
+- What it did: the other write waited 10 s and went first. The custodian got 503 `unavailable`, "it can't be done now", and the scene stayed `approved`. That happened with a submission, with a login, and with a `POST /releases` from a person with no role, which got 403. So retrying only works while nobody else writes, and anyone who signs up can keep every such scene out.
+- It also failed at 10,000 mazes, with a designer submitting, and worked at 2,000. Ordinary rooms compare faster, so it would take more of them.
+
+### For the owner to decide
+
+1. **Anyone who signs up can tell when a scene joins the test collection.** You've allowed response times to depend on secrets, but NOTES.md speaks of tens of nanoseconds, and README.md says "very slightly". With 2,000 practice scenes of 64 by 64 and few test ones, a person with no role kept sending `POST /releases`. Their 403 took 60 to 70 ms during each of three acceptances into test, and at most 3.1 ms otherwise, even during a decline or an acceptance into practice. It doesn't name the scene or show a layout.
+2. **Once the custodian's queue is empty, every scene that still looks `approved` is a test scene.** Of six approved scenes, the second and fourth went into test and the rest into practice. The reviewer then saw just those two as `approved`, and had been shown both layouts in review. An outsider can't see that queue, but can guess from the later scenes having been placed. README.md leaves such guesses out of its proofs.
+3. **Rooms of one L shape are look-alikes even with different furniture,** and there's no override. Two rooms of 20 by 20, each with a 10 by 10 corner walled off, one with a bed and a wardrobe and the other with a sofa and a table elsewhere, got 64 and `too_similar`. I also drew rooms at random, 15 to 30 cells a side, with 3 to 6 pieces of furniture. With 100 L-shaped ones in test, 173 of 400 others were refused for practice, and with 20 in test, 16 of 100. No rectangular one was. README.md's only example of this is empty rooms.
+4. **A border of floor hides a test room.** A furnished room of 40 by 40 was in test. The same room with one cell of floor added all round got 200 into practice, and its list of similar scenes was empty. So did A with one row of floor added. These add to the first review's first question.
+5. **An `Idempotency-Key` lasts a day,** though README.md and NOTES.md give no limit. On a simulated clock, a repeat after 25 hours saved a second scene, and another published release 2. A repeat also gets 409 `already_done` once the admin has set the caller's role, even to the one that they had. Nor do those pages say that a token ends after 30 days, or after 20 newer logins.
+6. **`GET /healthz` says `ok` while every submission gets 503,** as it did once the data folder was removed or replaced under a running server. When I swapped the folder for a copy, up to nine more scenes first got 201. They were saved only in the folder that had been moved aside, so a restart didn't have them.
+
+### What I tried
+
+All of it was against the built server, but for the changes of clock, which were in a scenario test that I didn't commit.
+- Collections of 200 to 15,427 of the largest mazes, with other callers at work. Also 64 of the largest submissions at once, and 12 lists of similar scenes at once. Only the bug above showed.
+- Changing a password by form, multipart and JSON, with wrong content types, repeated fields and odd characters. The old one never worked afterward.
+- Repeated, null and mistyped JSON fields, deep nesting, escaped paths, HEAD, and tokens in a query or a cookie. The log had no grid, password or token, and the data's files are private.
+- Replacing the admin under an email address, another case of a used name, and names and passwords that are refused.
+- Twenty publications at once under one key, which made one release. Keys across a restart, and a former custodian's key after the clock went back ten days.
+- Paging through a queue while its scenes were approved and withdrawn and the server restarted. None was skipped or repeated.
+- Data reached through a link, a journal replaced while in use, and a limit on file size, which gave 507 and lost nothing.
+- Data from the builds at f43897f and df6db1e, with look-alikes on both sides and saved keys. It opened and behaved as README.md says. Those builds then refused the newer data, and left it whole.
+- README.md's example, as it's written.
