@@ -6,7 +6,7 @@ import server/access_test { Customer }
 import server/request_search
 import server/scenarios {
   Reply, TestClient, anonymous, as_user, checkpoint, count_writes_containing, kill, move_clock,
-  run_command, start, wait,
+  run_command, start, start_command, wait,
 }
 import server/two_worlds
 import ./floor { Cell, Grid }
@@ -1334,6 +1334,50 @@ test "a start that adds an admin replaces all the others" (starts: Starts) with 
 test "only a start under a new name changes anyone's power" with scenarios {
   names: List<AdminName?> = [:dee, none, :root, :bo, :dee, none, :ada, :cam, :bo]
   expect_admins_after(names.map(name => Start { name, has_fit_password: true }))
+}
+
+test "a start adds no admin whose password is their name" with scenarios {
+  with_server(() => {
+    root = log_in("root")
+    for password in ["administrator2", "ADMINISTRATOR2"] {
+      since = checkpoint()
+      start(["ADMIN_NAME=administrator2", "ADMIN_PASSWORD={password}"])
+      expect root.get("/people").status() == 200
+      expect try_login("administrator2", password).status() == 401
+      expect since.was_logged("ADMIN_PASSWORD")
+    }
+
+    start(["ADMIN_NAME=administrator2", "ADMIN_PASSWORD=another long password"])
+    login = try_login("administrator2", "another long password")
+    expect as_user("administrator2").with_login(login).get("/people").status() == 200
+    expect root.get("/people").status() == 403
+  })
+}
+
+test "with no admin, a password that sign-up refuses is named, and stops the server"
+    with scenarios {
+  (password, has_people) = (each("administrator2", "short", "password"), each(false, true))
+  scenarios.run(main, autostart: false, () => {
+    if has_people {
+      start([])
+      _ = sign_up("sam")
+      kill()
+    }
+
+    server = start_command("ADMIN_NAME=administrator2 ADMIN_PASSWORD={password}")
+    expect server.wait_for_exit(10s) == 2 and server.stderr().contains("ADMIN_PASSWORD")
+  })
+}
+
+test "an admin whom an earlier build added with their name as the password stays one"
+    with scenarios {
+  variables: List<Text> = ["ADMIN_NAME=administrator2", "ADMIN_PASSWORD=administrator2"]
+  scenarios.run(main, autostart: false, other_programs: add_admin_as_before, () => {
+    expect run_command(variables.join(" "), program: "earlier").exit_code == 0
+    start(variables)
+    login = try_login("administrator2", "administrator2")
+    expect as_user("administrator2").with_login(login).get("/people").status() == 200
+  })
 }
 
 test "whatever fails as an admin is replaced, there's just one afterward" with scenarios {
