@@ -1380,6 +1380,65 @@ test "an admin whom an earlier build added with their name as the password stays
   })
 }
 
+// Ways to write a letter, which sign-up may or may not take for the same.
+const spellings: List<List<Text>> = [
+  ["k", "K", "\u{212a}"],
+  ["i", "I", "ı", "İ", "I\u{307}", "i\u{307}"],
+  ["ss", "SS", "ß", "ẞ", "ſs"],
+  ["\u{e9}", "\u{c9}", "e\u{301}", "e"],
+  ["σ", "ς", "Σ"],
+  ["fi", "FI", "\u{fb01}"],
+]
+
+// Sign-up is the judge, so this knows none of its rules. The name mustn't be in use.
+fn expect_same_verdicts(name: Str, password: Str) {
+  with_server(() => {
+    root = log_in("root")
+    start(["ADMIN_NAME={name}", "ADMIN_PASSWORD={password}"])
+    is_added = root.get("/people").status() == 403
+
+    // A bad password is refused before a name that's taken.
+    login = json.object().put("name", name).put("password", password).finish()
+    joined = anonymous().post("/join", login)
+    is_fit = joined.status() != 400
+    expect is_added == is_fit
+
+    person = if is_fit {
+      admin = as_user(name).with_login(try_login(name, password))
+      change_password(admin, password, "a first password")
+    } else {
+      expect joined.text_at("error") == "bad_password"
+      anonymous()
+        .post("/join", json.object().put("name", name).put("password", "a first password").finish())
+    }
+
+    changed = change_password(as_user(name).with_login(person), "a first password", password)
+    expect changed.status() == if is_fit { 200 } else { 400 }
+  })
+}
+
+test "a start and a change of password refuse just the spellings of a name that sign-up does"
+    with scenarios {
+  set_time_limit(5m)
+  letter = spellings[each(0..spellings.size)]
+  (ours, theirs) = (letter[each(0..letter.size)], letter[each(0..letter.size)])
+  expect_same_verdicts("the-admin-{ours}", "the-admin-{theirs}")
+}
+
+test "a start and a change of password refuse just the lengths and words that sign-up does"
+    with scenarios {
+  set_time_limit(5m)
+  var words: List<Text> = ["administrator2", "administrator21", "password", "MON\u{212a}EY123"]
+
+  // Normalizing leaves the first of these alone, shortens the second and lengthens the third.
+  for letter in ["x", "e\u{301}", "\u{958}"] {
+    for count in [4, 7, 8, 1_365, 4_096] { words.push(letter.repeat(count)) }
+  }
+
+  (padding, word) = (each("", " ", "\u{3000}"), words[each(0..words.size)])
+  expect_same_verdicts("administrator2", "{padding}{word}")
+}
+
 test "whatever fails as an admin is replaced, there's just one afterward" with scenarios {
   set_time_limit(5m)
   with_server(() => {
