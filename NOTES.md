@@ -18,6 +18,7 @@
 11. Only a custodian is ever told a likeness, and no reply to anyone else depends on one.
 12. Only the person who submitted a scene can withdraw it.
 13. Once a scene is withdrawn, nobody can go on to approve or accept it, even when people act at once.
+14. No start adds an admin with a password that sign-up would refuse.
 
 ## Other rules
 The owner has decided these:
@@ -52,6 +53,7 @@ These hold too:
 - A person has one role at most, and a change of role applies at once. The admin can't hold one, but is trusted: they could give one to a second account of their own.
 - A replaced admin's password and tokens still work, as an ordinary person's.
 - Data from an earlier build may have several admins. They all keep their power until a start adds another.
+- A start also refuses an `ADMIN_PASSWORD` that's all spaces, has a control character, or has under 8 characters as it was typed. The password isn't looked at if `ADMIN_NAME` is unset or is already an admin's.
 - Nobody can sign up under an email address, which is any name with an @ after its first character, since the service can't check whose it is. An older account with such a name can't be given a role, so its owner has to sign up again.
 - A new password follows sign-up's rules: it has 8 characters to 4,096 bytes, and is neither a common one nor the person's name. Two ways to encode the same accented letter make the same password, as they do at login. A refused change ends no token.
 - After several wrong old passwords, a person's next tries wait, or get 429.

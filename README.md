@@ -14,6 +14,8 @@ While a scene is `in_review` or `approved`, its designer can have it `withdrawn`
     stet build
     ADMIN_NAME=root ADMIN_PASSWORD='a long password' tmp/main
 
+If sign-up would refuse `ADMIN_PASSWORD`, as when it's short, common or the admin's name, nobody is added. The server then starts with a warning if its data has an admin, and otherwise says why and stops.
+
 It listens on `HOST` and `PORT` (127.0.0.1:8080), and saves its data in the folder `DATA` (data). Keep its log as private as its data, since it shows which scenes were accepted.
 
 A person may have at most `DAILY_SCENES` (200) scenes saved in any 24 hours. If that's set to anything but a whole number of 1 or more, in digits, the server says so and stops before it opens its data.
@@ -162,6 +164,7 @@ This last group of proofs covers the code that decides each answer, which is tod
 - That `DAILY_SCENES` becomes the quota, that its refusal is a 429, and that a repeated submission doesn't count again.
 - That a change of password ends the old one and every earlier token, even during a login, another change or a crash, that the old one is refused as the new one, and that a refused change changes nothing.
 - That a start which adds an admin replaces all the others, even if it crashes, and that any other start changes nobody's power.
+- That neither a start nor a change of password takes a password that sign-up refuses, which is compared with sign-up itself.
 - That no route leaks a secret as it's served, even by a page's cursor or a repeated request. Six scenarios try every route with and without a secret, and among their outsiders are designers, reviewers, the admin, a person with no role and former custodians.
 - That different rooms aren't taken for copies, and that thicker outer walls don't disguise a room. Every room of up to 12 cells is tried, and some larger ones.
 - Malformed input, simultaneous requests, crashes and disk faults, and the largest rooms.

@@ -40,6 +40,19 @@ fn log_out(caller: SignedIn<Text>, request: Request) -> Response {
   members.log_out(request, caller, database)
 }
 
+// This is the one rule for a password that the library applies only at sign-up.
+pub fn is_own_name(password: Str, name: Str) -> Bool { caseless(password) == caseless(name) }
+
+// `unicode.name_key` won't do, since sign-up also takes İ and ı for i.
+fn caseless(text: Str) -> Text {
+  var folded = ""
+  for letter in unicode.trim(unicode.nfc(text)).chars {
+    folded.push_char(unicode.lower_char(unicode.upper_char(letter)))
+  }
+
+  folded.replace("ß", "ss")
+}
+
 data PasswordTexts is http.Form { old_password: Text, new_password: Text }
 
 // A Password can't be compared, so these are also read as text. `account.text_in` won't do, since
@@ -68,8 +81,7 @@ fn change_password(
 
   // The function only runs once the old password has been found right.
   members.new_password(request, caller, current, wanted, database, (_, member) => {
-    // This is the one rule for a password that the library applies only at sign-up.
-    if unicode.name_key(new_password) == unicode.name_key(member.name) {
+    if is_own_name(new_password, member.name) {
       fail error.bad_request("Choose a password that isn't your name.", code: "bad_password")
     }
 

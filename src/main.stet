@@ -22,6 +22,7 @@
 //   covers it.
 // - Someone withdraws another person's scene, or a withdrawn one goes on to be approved or
 //   accepted. `State.allows_step` refuses both, and withdrawals.stet has every change prove it.
+// - A start adds an admin with a password that sign-up would refuse. people.stet checks it first.
 import cores
 import settings
 import system

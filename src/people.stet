@@ -1,15 +1,24 @@
 // Who the admin is, and their routes for giving people roles.
 import error
 import json { Json }
+import settings
+import server/account
 import server/http { Request, Response, Staff }
 import server/members { Member }
 import server/saved_state { Draft, Tx }
 import server/verbs { Verbs }
+import ./accounts { is_own_name }
 import ./state { admin_rank, database, Paging, Role }
 
 // Adds an admin if ADMIN_NAME is a new name. The earlier ones lose their rank in the same change,
 // so a crash can't leave both in power, or neither.
 pub fn install_admin() {
+  check_admin_password() catch refusal {
+    if not database.members().list().items.any(it => it.role >= admin_rank) { fail refusal }
+    Log.line("WARNING: the admin can't be added, and the server starts without them: {refusal}")
+    return
+  }
+
   members.add_admin_from_env_with(
     "ADMIN_NAME",
     "ADMIN_PASSWORD",
@@ -22,6 +31,27 @@ pub fn install_admin() {
       }
     },
   )
+}
+
+// Fails if sign-up would refuse ADMIN_PASSWORD, which the library checks less strictly. It's left
+// alone if ADMIN_NAME is unset or is already an admin's.
+fn check_admin_password() {
+  name = Env.get("ADMIN_NAME") else return
+  if name.is_empty() or (database.members().by_name(name)?.role else 0) >= admin_rank { return }
+
+  password =
+    settings.secret("ADMIN_PASSWORD") else fail settings.invalid("ADMIN_PASSWORD", "it isn't set")
+  if is_own_name(password.expose(), name) {
+    fail settings.invalid("ADMIN_PASSWORD", "it can't be the admin's name")
+  }
+
+  rules = account.PasswordRules {}
+  _ = account.check_and_hash(
+    password.expose(),
+    rules,
+  ) catch error.Error { status: 400, reason, .. } {
+    fail settings.invalid("ADMIN_PASSWORD", reason)
+  }
 }
 
 pub fn add_routes(edit router: http.Router<Text>) {
