@@ -1042,6 +1042,57 @@ test "a test scene seems to be withdrawn, but stays in its collection and in rel
   })
 }
 
+const warning = "withdrawn_by_designer"
+
+test "a custodian is told that a test scene's designer withdrew it, and nobody else is"
+    with scenarios {
+  with_server(() => {
+    team = Team()
+    a = team.accepted(design_of(scene_a), "test")
+    release = team.publish()
+    expect not team.custodian.get(a).contains(warning)
+    reply = withdraw(team.designer, a)
+    expect reply.text_at("status") == "withdrawn" and not reply.contains(warning)
+
+    places: List<(Text, Text)> = [
+      (a, ""),
+      ("/collections/test", "scenes.0."),
+      ("/releases/1/test", "scenes.0."),
+    ]
+    for _ in 0..2 {
+      for (path, at) in places {
+        shown = team.custodian.get(path)
+        expect shown.text_at("{at}status") == "accepted"
+          and shown.text_at("{at}collection") == "test"
+        expect shown.json_at("{at}{warning}") == "true"
+      }
+
+      expect team.custodian.get("/releases/1").body == release.body
+      kill()
+      start([])
+    }
+
+    b = team.approved(design_of(scene_m()))
+    similar = team.custodian.get("{b}/similar")
+    expect likenesses(similar) == [(a, 84)] and similar.json_at("scenes.0.{warning}") == "true"
+    expect accept(team.custodian, b, "practice").text_at("error") == "too_similar"
+    expect withdraw(team.designer, b).status() == 200
+
+    cal = hire(team.admin, "cal", "custodian")
+    expect cal.get(a).contains(warning) and appoint(team.admin, "cal", "reviewer").status() == 200
+    for (person, path) in [
+      (team.custodian, b),
+      (team.reviewer, a),
+      (team.reviewer, b),
+      (cal, a),
+      (cal, b),
+    ] {
+      shown = person.get(path)
+      expect shown.text_at("status") == "withdrawn" and not shown.contains(warning)
+    }
+  })
+}
+
 test "when a scene is withdrawn and accepted into practice at once, only one succeeds"
     with scenarios {
   accepting = each(0, 1)
