@@ -50,6 +50,7 @@ pub data SceneView is Json {
   notice: Notice?,
   collection: Collection?,
   copy_of: Original?,
+  withdrawn_by_designer: Bool? = none,  // It's true, or left out.
   layout: Layout? = none,
 }
 
@@ -60,6 +61,15 @@ spec fn SceneView.describes(self, id: Str, scene: Scene) -> Bool {
     and @kind == scene.kind
     and @deliberately_unreachable == scene.deliberately_unreachable
     and @submitted_at == scene.submitted_at
+}
+
+// Nobody is shown a withdrawn scene as if it weren't. Only a custodian is ever sent the warning,
+// and only of a withdrawn scene that's still in the test collection.
+spec fn SceneView.warns_rightly(self, viewer: Viewer, scene: Scene) -> Bool {
+  was_withdrawn(scene) == (@status is :withdrawn or @withdrawn_by_designer == true)
+    and if @withdrawn_by_designer is some(is_flagged) {
+      is_flagged and viewer.role is :custodian and scene.stage is :accepted(:test, _)
+    }
 }
 
 // The first scene that was accepted with the same room.
@@ -100,6 +110,7 @@ fn Viewer.sees_layout(self, scene: Scene) -> Bool {
 
 fn State.summary(self, viewer: Viewer, id: Str, scene: Scene) -> SceneView {
   claim result.describes(id, scene) and result.layout is none
+  claim result.warns_rightly(viewer, scene)
   claim if viewer.role is not :custodian {
     result.collection != :test and result.copy_of?.collection != :test
   }
@@ -134,7 +145,9 @@ pub fn State.show_scene(self, viewer: Viewer, id: Str) -> SceneView? {
         or saved.stage is :accepted(:practice, _)))
   claim if result is some(view) and @scenes.row(id) is some(saved) {
     is_open = viewer.role is :custodian or saved.stage is :in_review | :accepted(:practice, _)
-    view.describes(id, saved) and view.layout == if is_open { @layouts.row(id) } else { none }
+    view.describes(id, saved)
+      and view.warns_rightly(viewer, saved)
+      and view.layout == if is_open { @layouts.row(id) } else { none }
   }
 
   scene = try @scenes.get(id)

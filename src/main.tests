@@ -1844,9 +1844,30 @@ fn expect_release(reader: TestClient, number: Int, collection: Str, scenes: [Mod
   expect release.json_at("{collection}.missing_kinds") == json.encode(missing)
 }
 
+// Checks a scene as a custodian was shown it.
+fn Model.expect_warning(self, shown: Str) {
+  view = json.parse(shown)
+  path = "/scenes/{view.at("id").text()}"
+  is_due = @scenes.any(it => it.path == path and it.stage == "test" and it.was_withdrawn)
+  expect view.at(warning).opt_bool() == if is_due { some(true) } else { none }
+}
+
 fn Model.expect_same_lists(self, team: Team) {
   for scene in @scenes {
     expect team.designer.get(scene.path).text_at("status") == scene.shown_status()
+    for outsider in [team.designer, team.reviewer] {
+      expect not outsider.get(scene.path).contains(warning)
+    }
+
+    @expect_warning(team.custodian.get(scene.path).body)
+  }
+
+  var lists: List<Text> = ["/queue", "/collections/practice", "/collections/test"]
+  for number in 1..=@releases.size { lists.push("/releases/{number}/test") }
+  if @scenes.last() is some(newest) { lists.push("{newest.path}/similar") }
+  for list in lists {
+    page = team.custodian.get(list)
+    for i in 0..page.int_at("scenes.size") { @expect_warning(page.json_at("scenes.{i}")) }
   }
 
   expect all_listed(team.designer, "/scenes") == @scenes.map(it => it.path).sorted()
