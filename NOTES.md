@@ -1,8 +1,7 @@
 # Notes
 
 ## Open questions about the spec
-- **Is it right that withdrawing a test scene only seems to work?** The ticket on withdrawing gives an accepted scene 409 and an approved one 200. But a test scene looks `approved` to its designer, so a 409 would tell them that it's in the test collection, against rule 3. So they get 200, and to all but custodians it's `withdrawn` from then on. It stays in the test collection and in every release that follows, by rule 5.
-- **Should custodians be told when that happens?** They aren't, and see the scene as `accepted`, as before. So a test scene may have a mistake that its designer thinks they've withdrawn.
+None.
 
 ## Rules that must always hold
 1. A room and its rotated or mirrored copy never land on opposite sides of the practice and test divide.
@@ -19,6 +18,7 @@
 12. Only the person who submitted a scene can withdraw it.
 13. Once a scene is withdrawn, nobody can go on to approve or accept it, even when people act at once.
 14. No start adds an admin with a password that sign-up would refuse.
+15. Only a custodian can learn that a withdrawn scene is still in the test collection.
 
 ## Other rules
 The owner has decided these:
@@ -35,6 +35,7 @@ The owner has decided these:
 - A nearly empty room with one chair moved needn't be a look-alike, and README.md has to say so.
 - A withdrawal is refused with 403 for anyone who isn't a designer now, whatever the id, then with 404 for an unknown id or someone else's scene, even a practice one, and then with 409 `wrong_stage`.
 - A withdrawn scene is shown and listed as a rejected one is, but has no notice. Its room may be submitted again.
+- Withdrawing a test scene only seems to work. It stays `accepted`, in its collection and in releases, and still blocks copies and look-alikes.
 
 These hold too:
 - Two rooms are the same if the same cells are free, after any rotation or mirroring, leaving out wholly blocked rows and columns at the edges. The sort of furniture, the start, the goal, the robot's width and the kind make no difference.
@@ -44,6 +45,7 @@ These hold too:
 - A scene is also returned if the robot doesn't fit at the start, whatever was declared, or if its goal was declared unreachable and can be reached. A start or a goal outside the grid gets 400.
 - Every saved scene counts toward its designer's quota, even a returned or withdrawn one, until exactly 24 hours after its `submitted_at`, by the server's clock. Neither a restart nor a change of role resets the count. A refused submission doesn't count, and a 400 or a 403 comes before the quota's 429.
 - Repeating a saved submission with its `Idempotency-Key` works even at the quota, and doesn't count again. Withdrawing works at the quota too.
+- A repeated acceptance gets its first reply, so it has no `withdrawn_by_designer` even if the scene has since been withdrawn. Nor does a `copy_of`, which only names a scene.
 - Lowering `DAILY_SCENES` removes no scene, so someone who is then over it waits until they're under.
 - A scene can't be edited or deleted. A corrected one is a new submission.
 - Notices have fixed words. Reviewers and custodians can't add their own, which might describe a secret room.

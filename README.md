@@ -7,7 +7,7 @@ An HTTP service that reviews simulated rooms for a robot's practice and test col
 3. A **custodian** has it `accepted` into the `practice` collection or the secret `test` one, or `declined`. A room can't join one if the other has a copy of it, even rotated or mirrored, or a look-alike.
 4. The custodian publishes numbered releases, each with a report on the kinds of room that are missing.
 
-While a scene is `in_review` or `approved`, its designer can have it `withdrawn`, for good. **That doesn't remove one that has already joined the test collection.** Such a scene looks `approved` to its designer, and a refusal would give it away. So they get the usual 200, and all but custodians then see it as `withdrawn`, but it stays in the test collection and in releases.
+While a scene is `in_review` or `approved`, its designer can have it `withdrawn`, for good. **That doesn't remove one that has already joined the test collection.** Such a scene looks `approved` to its designer, and a refusal would give it away. So they get the usual 200, and all but custodians then see it as `withdrawn`, but it stays in the test collection and in releases, and still blocks copies and look-alikes. Custodians see it as `accepted`, with `"withdrawn_by_designer": true`, alone and in every list, even an earlier release's.
 
 ## Running it
 
@@ -134,6 +134,7 @@ These proofs begin with an empty store. They suppose that any data from an earli
 - Any designer under the quota may submit, and any custodian may publish.
 - A reviewer or a custodian may judge any scene that's waiting for their role, unless they designed or reviewed it. The only other bar to accepting it is a copy or a look-alike in the other collection. Each decision is saved as it was made.
 - A designer can withdraw their own scene exactly when it looks `in_review` or `approved` to them. The reply says `withdrawn`, and has no notice or layout. A test scene stays accepted, and any other is saved as withdrawn. A refusal changes nothing.
+- A scene that's fetched or listed has `withdrawn_by_designer` exactly when it's a test scene that its designer withdrew, and the reader is a custodian.
 - A scene's title, kind, declaration and layout aren't altered when it's saved, fetched or listed. That the check of the robot's route passes them on unchanged is only tested.
 - A designer or a reviewer who asks for a scene gets its layout in just two cases: it's in the practice collection, or it's in review and they're a reviewer or its designer. So they only see a test room, or a copy of one, as another scene that's in review.
 - An outsider learns no secret by asking for a scene or a release, or by trying to submit, withdraw, judge or publish: they get the same reply or refusal whatever the secrets are. The same goes for whether they're refused a list, which scenes belong in it, and what it says of each.

@@ -126,6 +126,7 @@ fn State.summary(self, viewer: Viewer, id: Str, scene: Scene) -> SceneView {
     notice: stage.notice(),
     collection: stage.collection(),
     copy_of: @original(viewer, id, scene.fingerprint),
+    withdrawn_by_designer: if scene.seems_withdrawn and viewer.sees(:test) { true } else { none },
   }
 }
 

@@ -23,6 +23,8 @@
 // - Someone withdraws another person's scene, or a withdrawn one goes on to be approved or
 //   accepted. `State.allows_step` refuses both, and withdrawals.stet has every change prove it.
 // - A start adds an admin with a password that sign-up would refuse. people.stet checks it first.
+// - Anyone but a custodian learns that a withdrawn scene is in the test collection. `State.summary`
+//   warns only custodians, and secrecy.stet covers it.
 import cores
 import settings
 import system

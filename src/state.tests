@@ -297,8 +297,13 @@ test "a test scene can seem withdrawn after its release, and across from an olde
 test "a test scene that seems withdrawn is shown as a withdrawn one, except to a custodian" {
   state = holding(seemingly_withdrawn)
   withdrawn = Scene { ..approved, stage: :withdrawn }
-  for (person, apparent) in [("dee", withdrawn), ("rae", withdrawn), ("cy", secret)] {
+  for person in ["dee", "rae"] {
     viewer = state.viewer(person)
-    expect state.show_scene(viewer, "s") == holding(apparent).show_scene(viewer, "s")
+    expect state.show_scene(viewer, "s") == holding(withdrawn).show_scene(viewer, "s")
   }
+
+  cy = state.viewer("cy")
+  expect state.show_scene(cy, "s") == holding(secret)
+    .show_scene(cy, "s")
+    .map(it => SceneView { ..it, withdrawn_by_designer: true })
 }
