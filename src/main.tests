@@ -410,10 +410,10 @@ fn listed(page: Reply) -> List<Text> {
 }
 
 // Reads a whole list in small pages, and returns its scenes' paths.
-fn listed_in_order(person: TestClient, list: Str) -> List<Text> {
-  var page = person.get("{list}?limit=2"), paths = listed(page)
+fn listed_in_order(person: TestClient, list: Str, limit: Int = 2) -> List<Text> {
+  var page = person.get("{list}?limit={limit}"), paths = listed(page)
   while page.contains(`"next"`) {
-    page = person.get("{list}?limit=2&from={page.text_at("next")}")
+    page = person.get("{list}?limit={limit}&from={page.text_at("next")}")
     paths += listed(page)
   }
 
@@ -677,6 +677,35 @@ test "queues are oldest first, and accepted scenes go by release and then by age
 
     for list in ["/collections/{collection}", "/releases/2/{collection}"] {
       expect listed_in_order(team.custodian, list) == paths[3..] + paths[..3]
+    }
+  })
+}
+
+test "scenes that were saved in one millisecond are listed in the order that they were saved"
+    with scenarios {
+  limit = each(3, 50)
+  with_server(() => {
+    team = Team()
+    freeze_time()
+    paths = List.filled_by(20, i => team.submitted(Design { ..design(galley), title: "{i + 1}" }))
+    expect Set.of(paths.map(path => team.designer.get(path).text_at("submitted_at"))).size == 1
+    expect listed_in_order(team.designer, "/scenes", limit) == paths
+    expect listed_in_order(team.reviewer, "/queue", limit) == paths
+    for path in paths.reversed() { _ = approve(team.reviewer, path) }
+    expect listed_in_order(team.custodian, "/queue", limit) == paths
+
+    for batch in [paths[10..], paths[..10]] {
+      for path in batch.reversed() { _ = accept(team.custodian, path, "practice") }
+      _ = team.publish()
+    }
+
+    for _ in 0..2 {
+      for list in ["/collections/practice", "/releases/2/practice"] {
+        expect listed_in_order(team.designer, list, limit) == paths[10..] + paths[..10]
+      }
+
+      kill()
+      start([])
     }
   })
 }

@@ -1,13 +1,17 @@
 // Starts the built server on data that was written by the last build to hide a test scene's
 // withdrawal from custodians. It has scene A (see src/rooms.tests) in test and in release 1, and
-// dee has withdrawn it. Eight more scenes are in review.
+// dee has withdrawn it. Eight more scenes are in review, six of them from one millisecond.
 import exec
 import io
+import json { Json }
 import web
 import ./harness { Team, start }
 
 const saved_files = embed "older_withdrawn/"
 const a = "515d08ff3abc4509eccb69abed29dd20"
+
+data Titled { title: Text }
+data ScenePage is Json { scenes: List<Titled> }
 
 fn is_warned(person: web.Client, path: Url) -> Bool {
   person.get(path).body.contains(`"withdrawn_by_designer":true`)
@@ -25,6 +29,11 @@ fn main() {
 
   if is_warned(team.reviewer, "/scenes/{a}") {
     panic("the reviewer is told that it's a test scene")
+  }
+
+  titles = team.reviewer.get_json<ScenePage>("/queue").scenes.map(it => it.title)
+  if titles.join("") != "adbechgf" {
+    panic("the older scenes aren't in the order that they were saved")
   }
 
   _ = exec.stop(server, :term, 10s)
