@@ -710,6 +710,24 @@ test "scenes that were saved in one millisecond are listed in the order that the
   })
 }
 
+test "paging goes on from a scene that has left the queue, and a stray cursor skips nothing"
+    with scenarios {
+  with_server(() => {
+    team = Team()
+    freeze_time()
+    paths = List.filled_by(6, _ => team.submitted(design(galley)))
+    first = team.reviewer.get("/queue?limit=3")
+    for path in listed(first) { _ = approve(team.reviewer, path) }
+    cursor = first.text_at("next")
+    expect listed(team.reviewer.get("/queue?from={cursor}")) == paths[3..]
+
+    for stray in [cursor, "nonsense"] {
+      expect listed(team.custodian.get("/queue?from={stray}")) == paths[..3]
+      expect listed(team.designer.get("/scenes?from={stray}")) == paths
+    }
+  })
+}
+
 test "releases are listed in pages, newest first" with scenarios {
   with_server(() => {
     team = Team()
@@ -1550,7 +1568,7 @@ fn try_to_judge(outsider: TestClient, path: Str) {
   _ = outsider.post("{path}/decline", "")
 }
 
-// Each of the next six runs in two worlds. The outsiders then try every route, and the test fails
+// Each of the next seven runs in two worlds. The outsiders then try every route, and the test fails
 // if they're sent anything different.
 test "no route tells an outsider that a scene joined the test collection" with scenarios {
   set_time_limit(5m)
@@ -1669,6 +1687,21 @@ test "no route tells the admin, a person with no role or a former custodian of a
   })
 }
 
+test "no cursor tells a designer how many scenes others have submitted" with scenarios {
+  set_time_limit(5m)
+  two_worlds.run(with_server, worlds => {
+    team = Team().after_password_request()
+    dan = hire(team.admin, "dan", "designer")
+    _ = worlds.secretly(owner: dan, outsiders: [team.designer], () => submit(dan, design(galley)))
+    for _ in 0..2 { _ = team.accepted(design(study), "practice") }
+    _ = withdraw(team.designer, team.submitted(design(study)))
+    _ = team.publish()
+    worlds.also_get([
+      "/scenes?limit=1", "/collections/practice?limit=1", "/releases/1/practice?limit=1",
+    ])
+  })
+}
+
 // Takes a scene to each stage at which its layout is hidden, and returns the last reply.
 fn Team.hide_everywhere(self, grid: Grid) -> Reply {
   _ = @submitted(design(grid, deliberately_unreachable: true))
@@ -1757,6 +1790,7 @@ type Action =
   | admit(Drawing, Kind, is_secret: Bool)
   | publish
   | crash
+  | move_clock(is_back: Bool)
 
 type Actions = List<Action> where it.size <= 24
 
@@ -1766,6 +1800,8 @@ data ModelScene {
   drawing: Drawing,
   kind: Kind,
   stage: Text,
+  submitted_at: Moment,
+  first_release: Int = 0,
   was_withdrawn: Bool = false,
 }
 
@@ -1775,7 +1811,14 @@ fn Model.submit(edit self, team: Team, drawing: Drawing, kind: Kind, is_declared
   reply = submit(team.designer, design(drawing.grid(), kind, is_declared))
   stage = if drawing.is_passable != is_declared { "in_review" } else { "returned" }
   expect reply.text_at("status") == stage
-  @scenes.push(ModelScene { path: "/scenes/{reply.text_at("id")}", drawing, kind, stage })
+  submitted_at = json.decode<Moment>(reply.json_at("submitted_at"))
+  @scenes.push(ModelScene {
+    path: "/scenes/{reply.text_at("id")}",
+    drawing,
+    kind,
+    stage,
+    submitted_at,
+  })
 }
 
 fn Model.judge(edit self, team: Team, at: Int, verdict: Verdict) {
@@ -1800,6 +1843,7 @@ fn Model.judge(edit self, team: Team, at: Int, verdict: Verdict) {
   } else {
     expect reply.status() == 200
     @scenes[at].stage = next
+    if verdict is :practice | :test { @scenes[at].first_release = @releases.size + 1 }
   }
 }
 
@@ -1843,20 +1887,24 @@ fn Model.act(edit self, team: Team, action: Action) {
       kill()
       start([])
     }
+    :move_clock(is_back) => {
+      move_clock(if is_back { -1h } else { 1h })
+      _ = appoint(team.admin, "dee", "designer")  // so that the store sees the new time
+      freeze_time()
+    }
   }
 }
 
-// The model leaves out a list's order.
-fn all_listed(person: TestClient, list: Str) -> List<Text> {
-  listed_in_order(person, list).sorted()
-}
-
+// The model has its scenes in the order that they were saved, which sorting keeps for ties.
 fn paths_at(scenes: [ModelScene], stage: Str) -> List<Text> {
-  scenes.filter(it => it.stage == stage).map(it => it.path).sorted()
+  scenes
+    .filter(it => it.stage == stage)
+    .sorted_by(it => (it.first_release, it.submitted_at))
+    .map(it => it.path)
 }
 
 fn expect_release(reader: TestClient, number: Int, collection: Str, scenes: [ModelScene]) {
-  expect all_listed(reader, "/releases/{number}/{collection}") == paths_at(scenes, collection)
+  expect listed_in_order(reader, "/releases/{number}/{collection}") == paths_at(scenes, collection)
 
   var counts = List<Text>(), missing = List<Text>()
   for kind in Kind.all {
@@ -1899,11 +1947,12 @@ fn Model.expect_same_lists(self, team: Team) {
     for i in 0..page.int_at("scenes.size") { @expect_warning(page.json_at("scenes.{i}")) }
   }
 
-  expect all_listed(team.designer, "/scenes") == @scenes.map(it => it.path).sorted()
-  expect all_listed(team.reviewer, "/queue") == paths_at(@scenes, "in_review")
-  expect all_listed(team.custodian, "/queue") == paths_at(@scenes, "approved")
+  expect listed_in_order(team.designer, "/scenes")
+    == @scenes.sorted_by(it => it.submitted_at).map(it => it.path)
+  expect listed_in_order(team.reviewer, "/queue") == paths_at(@scenes, "in_review")
+  expect listed_in_order(team.custodian, "/queue") == paths_at(@scenes, "approved")
   for (reader, collection) in [(team.designer, "practice"), (team.custodian, "test")] {
-    expect all_listed(reader, "/collections/{collection}") == paths_at(@scenes, collection)
+    expect listed_in_order(reader, "/collections/{collection}") == paths_at(@scenes, collection)
     for i, scenes in @releases { expect_release(reader, i + 1, collection, scenes) }
   }
 }
@@ -1912,6 +1961,7 @@ test "every list, release and refusal agrees with a plain model" (actions: Actio
   set_time_limit(5m)
   with_server(() => {
     team = Team()
+    freeze_time()
     var model = Model {}
     for action in actions { model.act(team, action) }
     model.act(team, :publish)
@@ -1952,12 +2002,16 @@ test "whatever fails as scenes are accepted and released at once, each report ma
 
     var earlier = List<Text>()
     for number in 1..=team.publish().int_at("number") {
-      released = all_listed(team.designer, "/releases/{number}/practice")
+      released = listed_in_order(team.designer, "/releases/{number}/practice")
       expect earlier.all(path => released.has(path))
-      scenes = model.scenes
-        .filter(it => released.has(it.path))
-        .map(it => ModelScene { ..it, stage: "practice" })
-      expect_release(team.designer, number, "practice", scenes)
+      for edit scene in model.scenes {
+        if released.has(scene.path) and not earlier.has(scene.path) {
+          scene.stage = "practice"
+          scene.first_release = number
+        }
+      }
+
+      expect_release(team.designer, number, "practice", model.scenes)
       earlier = released
     }
 
