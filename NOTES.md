@@ -50,6 +50,8 @@ These hold too:
 - A scene can't be edited or deleted. A corrected one is a new submission.
 - Notices have fixed words. Reviewers and custodians can't add their own, which might describe a secret room.
 - A designer knows of their own scenes and the practice ones, and gets 404 for the rest. Reviewers and custodians know of them all.
+- Scenes that an early build saved in one millisecond, without recording their order, are listed by id.
+- A cursor that isn't from the same list, or that an earlier build gave, gets the first page. No cursor tells a designer how many scenes others have submitted.
 - Once a scene's review is over, or it's been returned or withdrawn, not even its designer is shown its layout, unless it joins the practice collection. It may be a draft or a copy of a secret room.
 - Designers and reviewers don't get a release's test report, since its counts could show where a room went. For the same reason, a release with nothing new is allowed.
 - A person has one role at most, and a change of role applies at once. The admin can't hold one, but is trusted: they could give one to a second account of their own.

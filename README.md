@@ -103,7 +103,7 @@ After any theft of the admin's password, go through `GET /people`, since the rol
 | `GET /releases/:number/:collection` | any role | Lists a release's scenes |
 | `GET /healthz` | anyone | Says whether the server is ready |
 
-Whatever concerns the test collection is shown only to custodians. A list takes `?limit=` (up to 200), and `?from=` with the previous page's `next`. Scenes are listed oldest first, though a collection or a release first groups them by the release that they joined. Releases are newest first. Once signed in, you can retry a write safely with an `Idempotency-Key` header. NOTES.md has the finer rules, and the choices that the spec left open.
+Whatever concerns the test collection is shown only to custodians. A list takes `?limit=` (up to 200), and `?from=` with the previous page's `next`. Scenes are listed oldest first, and those with one `submitted_at` in the order that they were saved, though a collection or a release first groups them by the release that they joined. Releases are newest first. Once signed in, you can retry a write safely with an `Idempotency-Key` header. NOTES.md has the finer rules, and the choices that the spec left open.
 
 ## What's proved
 
@@ -156,7 +156,7 @@ This last group of proofs covers the code that decides each answer, which is tod
 
 ## What's only tested
 
-- That no list leaves a scene out, including a release's, and each list's order and pages. Generated runs compare the lists, reports and refusals with a plain model.
+- That no list leaves a scene out, including a release's, and each list's order and pages. Generated runs compare the lists and their order, the reports and the refusals with a plain model.
 - That a plan is the floor that's joined to the start or the goal, which is compared with a plain model, and that a list of similar scenes considers every scene.
 - That no other reply has a likeness, that data with look-alikes on both sides opens and stops no other work, and that comparing takes under two seconds at 2,000 scenes of 64 by 64 and 200 of 256 by 256.
 - That the routes pass on the real caller and send what `State` returns, and that a scene's status, notice and `copy_of` are right.
@@ -166,6 +166,6 @@ This last group of proofs covers the code that decides each answer, which is tod
 - That a change of password ends the old one and every earlier token, even during a login, another change or a crash, that the old one is refused as the new one, and that a refused change changes nothing.
 - That a start which adds an admin replaces all the others, even if it crashes, and that any other start changes nobody's power.
 - That neither a start nor a change of password takes a password that sign-up refuses, which is compared with sign-up itself.
-- That no route leaks a secret as it's served, even by a page's cursor or a repeated request. Six scenarios try every route with and without a secret, and among their outsiders are designers, reviewers, the admin, a person with no role and former custodians.
+- That no route leaks a secret as it's served, even by a page's cursor or a repeated request. Seven scenarios try every route with and without a secret, and among their outsiders are designers, reviewers, the admin, a person with no role and former custodians.
 - That different rooms aren't taken for copies, and that thicker outer walls don't disguise a room. Every room of up to 12 cells is tried, and some larger ones.
 - Malformed input, simultaneous requests, crashes and disk faults, and the largest rooms.

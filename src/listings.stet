@@ -54,14 +54,25 @@ spec fn State.shows_page(self, viewer: Viewer, listing: Listing, page: ScenePage
 pub fn State.own_scenes(self, viewer: Viewer, paging: Paging) -> ScenePage {
   claim @shows_page(viewer, :own, result)
 
-  @page(viewer, :own, @scenes.all_by(it => it.designer).under(viewer.id), paging)
+  var rows = @scenes.all_by(it => it.designer).under(viewer.id)
+  if @last_listed(viewer, :own, paging.from) is some((id, last)) {
+    rows = rows.after((viewer.id, last.submitted_at, last.sequence, id))
+  }
+
+  @page(viewer, :own, rows, paging.limit)
 }
 
 pub fn State.queue(self, viewer: Viewer, paging: Paging) -> ScenePage {
   claim succeeds == @may_list(viewer.role, :queue)
   claim if succeeds { @shows_page(viewer, :queue, result) }
 
-  @page(viewer, :queue, @scenes.all_by(it => it.status).under(viewer.judges().name), paging)
+  status = viewer.judges().name
+  var rows = @scenes.all_by(it => it.status).under(status)
+  if @last_listed(viewer, :queue, paging.from) is some((id, last)) {
+    rows = rows.after((status, last.submitted_at, last.sequence, id))
+  }
+
+  @page(viewer, :queue, rows, paging.limit)
 }
 
 pub fn State.collection(self, viewer: Viewer, collection: Collection, paging: Paging) -> ScenePage {
@@ -72,8 +83,8 @@ pub fn State.collection(self, viewer: Viewer, collection: Collection, paging: Pa
   @page(
     viewer,
     :collection(collection),
-    @scenes.all_by(it => it.collection).under(collection.name),
-    paging,
+    @accepted_after(viewer, collection, paging.from),
+    paging.limit,
   )
 }
 
@@ -89,8 +100,41 @@ pub fn State.released(
 
   viewer.must_see(collection)
   if not @releases.has(number) { fail error.not_found() }
-  accepted = @scenes.all_by(it => it.collection).under(collection.name)
-  @page(viewer, :released(number, collection), accepted.through((collection.name, number)), paging)
+  rows = @accepted_after(viewer, collection, paging.from).through((collection.name, number))
+  @page(viewer, :released(number, collection), rows, paging.limit)
+}
+
+type Walk<Key: store.SavedKey> = store.Iter<Text, Scene, store.InMemory, store.ByIndex<Key>>
+
+fn State.accepted_after(
+  self,
+  viewer: Viewer,
+  collection: Collection,
+  cursor: Str,
+) -> Walk<(Text, Int, Moment, Int, Text)> {
+  rows = @scenes.all_by(it => it.collection).under(collection.name)
+  (id, last) = @last_listed(viewer, :collection(collection), cursor) else return rows
+  :accepted(_, first_release) = last.stage else panic("a scene in a collection was accepted")
+  rows.after((collection.name, first_release, last.submitted_at, last.sequence, id))
+}
+
+// A cursor is this and the id of a page's last scene. The store's own cursor would show that
+// scene's `sequence`, and so tell a designer how many scenes others have submitted.
+fn Listing.cursor_prefix(self, viewer: Viewer) -> Text {
+  match self {
+    :own => "own-"
+    :queue => "{viewer.role.name}-"
+    :collection(side) | :released(_, side) => "{side.name}-"
+  }
+}
+
+// Returns none for a cursor that isn't from this list, which then starts at the top.
+fn State.last_listed(self, viewer: Viewer, listing: Listing, cursor: Str) -> (Text, Scene)? {
+  id = try cursor.strip_prefix(listing.cursor_prefix(viewer))
+  scene = try @scenes.get(id)
+
+  // Scenes only ever leave a queue, and whoever has a queue knows of them all.
+  if listing is :queue or listing.has(viewer, scene) { (id, scene) } else { none }
 }
 
 // A proof doesn't know which rows of an index a page takes, so each is checked as it's listed.
@@ -100,8 +144,8 @@ fn State.page<Key: store.SavedKey>(
   self,
   viewer: Viewer,
   listing: Listing,
-  take rows: store.Iter<Text, Scene, store.InMemory, store.ByIndex<Key>>,
-  paging: Paging,
+  take rows: Walk<Key>,
+  limit: PageSize,
 ) -> ScenePage {
   proved require @may_list(viewer.role, listing)
   proved require every id: Text {
@@ -110,9 +154,11 @@ fn State.page<Key: store.SavedKey>(
 
   claim @shows_page(viewer, listing, result)
 
-  page = rows.page<SceneView>(paging.from, paging.limit, (id, scene) => {
+  page = rows.page<SceneView>("", limit, (id, scene) => {
     if listing.has(viewer, scene) { @summary(viewer, id, scene) } else { none }
   })
 
-  ScenePage { scenes: page.items, next: page.next }
+  last = if page.next is none { none } else { page.items.last() }
+  next = last.map(it => "{listing.cursor_prefix(viewer)}{it.id}")
+  ScenePage { scenes: page.items, next }
 }

@@ -13,21 +13,24 @@ pub type Role = designer | reviewer | custodian
 // The admin's rank in server/members. The admin hands out the roles, and holds none.
 pub const admin_rank = 1
 
+// The keys of the first three end with a scene's place in a list: its time, its sequence and its
+// id.
 pub data SceneIndexes {
-  designer: store.Index<(Text, Moment)>,
-  status: store.Index<(Text, Moment)>,
-  collection: store.Index<(Text, Int, Moment)>,
+  designer: store.Index<(Text, Moment, Int, Text)>,
+  status: store.Index<(Text, Moment, Int, Text)>,
+  collection: store.Index<(Text, Int, Moment, Int, Text)>,
   kind: store.Index<(Text, Text)>,
   age: store.Index<(Moment, Int)>,
 }
 
 pub SceneIndexes is store.Indexes<Text, Scene> {
-  fn add_keys(edit self, _id: Text, scene: Scene) {
-    @age.add((scene.submitted_at, scene.sequence))
-    @designer.add((scene.designer, scene.submitted_at))
-    @status.add((scene.stage.status().name, scene.submitted_at))
+  fn add_keys(edit self, id: Text, scene: Scene) {
+    Scene { submitted_at, sequence, .. } = scene
+    @age.add((submitted_at, sequence))
+    @designer.add((scene.designer, submitted_at, sequence, id))
+    @status.add((scene.stage.status().name, submitted_at, sequence, id))
     if scene.stage is :accepted(collection, first_release) {
-      @collection.add((collection.name, first_release, scene.submitted_at))
+      @collection.add((collection.name, first_release, submitted_at, sequence, id))
       @kind.add((collection.name, scene.kind.name))
     }
   }
