@@ -11,16 +11,17 @@ pub data Layout { grid: List<Text>, start: Cell, goal: Cell, robot_width: Int }
 pub data Design is Json { title: Text = "A hall", kind: Text = "storeroom", layout: Layout }
 pub data Scene is Json { id: Text, status: Text, layout: Layout? }
 
-pub fn launch(setting: exec.Variable) -> exec.Child {
+pub fn launch(variables: [exec.Variable]) -> exec.Child {
   program = settings.program("PROGRAM") else panic("PROGRAM isn't set")
+  admin: List<exec.Variable> = [
+    exec.Variable { name: "ADMIN_NAME", value: "root" },
+    exec.Variable { name: "ADMIN_PASSWORD", value: "a long password" },
+  ]
+
   options = exec.Start {
     output: :pipe,
     error: :inherit,
-    env: [
-      exec.Variable { name: "ADMIN_NAME", value: "root" },
-      exec.Variable { name: "ADMIN_PASSWORD", value: "a long password" },
-      setting,
-    ],
+    env: admin + variables,
     overrides: exec.any_environment(),
   }
 
@@ -30,14 +31,18 @@ pub fn launch(setting: exec.Variable) -> exec.Child {
 
 // Starts the server, and waits until it says that it's ready.
 pub fn start() -> exec.Child {
-  server = launch(exec.Variable { name: "STET_MEMORY", value: "512M" })
+  start_with([exec.Variable { name: "STET_MEMORY", value: "512M" }])
+}
+
+pub fn start_with(variables: [exec.Variable]) -> exec.Child {
+  server = launch(variables)
   if Exec.stream(server, :output)?.next() is none { panic("the server didn't start") }
   server
 }
 
 pub fn enter(path: Url, name: Str) -> web.Client {
   url = settings.url("URL") else panic("URL isn't set")
-  var client = web.Client { site: web.site(url) }
+  var client = web.Client { site: web.site(url), timeout: 1m }
   token = client.post_json<Joined>(path, json.encode(Login { name })).token
   client.auth = web.bearer_from_secret(copy token, url)
   client

@@ -29,7 +29,7 @@ fn hall(robot_width: Int, is_blocked: fn(Int, Int) -> Bool) -> Layout {
 
 // A scenario can't try this, since it takes an empty setting for none.
 fn check_empty_quota() {
-  server = launch(exec.Variable { name: "DAILY_SCENES", value: "" })
+  server = launch([exec.Variable { name: "DAILY_SCENES", value: "" }])
   if Exec.stream(server, :output)?.next() is not none or Exec.wait(server) is not :exited(2) {
     panic("an empty DAILY_SCENES wasn't refused")
   }
