@@ -12,11 +12,11 @@ None.
 6. No submission takes a person over the quota, even among simultaneous ones, and whether it's refused depends on no secret.
 7. Once a password is changed, neither the old one nor any earlier token works.
 8. A replaced admin can never again list people, or give or take a role.
-9. No scene joins a collection while the other has a look-alike of it, even when custodians act at once.
+9. No scene joins a collection while the other has a look-alike of it, even when custodians act at once, and however long accepting takes.
 10. Likeness is the same in both directions, and rotating or mirroring a plan doesn't change it.
 11. Only a custodian is ever told a likeness, and no reply to anyone else depends on one.
 12. Only the person who submitted a scene can withdraw it.
-13. Once a scene is withdrawn, nobody can go on to approve or accept it, even when people act at once.
+13. Once a scene is withdrawn, nobody can go on to approve or accept it, even when people act at once or an acceptance is already under way.
 14. No start adds an admin with a password that sign-up would refuse.
 15. Only a custodian can learn that a withdrawn scene is still in the test collection.
 
@@ -41,7 +41,7 @@ These hold too:
 - Two rooms are the same if the same cells are free, after any rotation or mirroring, leaving out wholly blocked rows and columns at the edges. The sort of furniture, the start, the goal, the robot's width and the kind make no difference.
 - A room belongs to the collection that accepts it first. That collection may take more scenes with the same room, as for another task, unless the other has a look-alike of them.
 - Every other refusal to accept a scene, including `crosses_divide`, comes before `too_similar`.
-- Accepting a scene, or listing those that are similar to it, may compute for 30 seconds, the same as any request's time limit.
+- Listing similar scenes may take 30 seconds, like any request. Accepting may take 5 minutes, so one that would take an idle server 30 seconds has room to share it with others.
 - A scene is also returned if the robot doesn't fit at the start, whatever was declared, or if its goal was declared unreachable and can be reached. A start or a goal outside the grid gets 400.
 - Every saved scene counts toward its designer's quota, even a returned or withdrawn one, until exactly 24 hours after its `submitted_at`, by the server's clock. Neither a restart nor a change of role resets the count. A refused submission doesn't count, and a 400 or a 403 comes before the quota's 429.
 - Repeating a saved submission with its `Idempotency-Key` works even at the quota, and doesn't count again. Withdrawing works at the quota too.

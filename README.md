@@ -67,7 +67,9 @@ If D overlapping cells differ, and S is the lesser of how many are open in both 
 
 It can also refuse rooms that were drawn independently. Any two empty rectangles of about the same size have 100.
 
-**Comparing takes longer as scenes are added,** and other writes wait while one is accepted. Across from 2,000 scenes of 64 by 64, or 200 of 256 by 256, accepting another of that size took under 0.1 s on four cores, or 0.2 s if they were mazes. Across from 5,000 of the largest it took 1.1 s. Listing took half as long.
+**Comparing takes longer as scenes are added.** Across from 2,000 scenes of 64 by 64, or 200 of 256 by 256, accepting another of that size took about 0.1 s on four cores. Across from 24,000 of the largest mazes it took 15 to 21 s. Listing similar scenes can take as long.
+
+Other writes go ahead meanwhile, and count: the acceptance is refused if its scene is withdrawn, its custodian loses the role, or a look-alike joins the other collection first. They only wait while it's saved, which took about 0.2 s across from those mazes.
 
 ## If a password is stolen
 
@@ -112,7 +114,7 @@ All of these take the server library's word for sign-in and storage. A *person* 
 **Of the saved data,** after any series of requests, by any route, including one that's added later:
 
 - A room and its rotated or mirrored copy are never in different collections. That compares the free cells of whole grids, so a moved chair, or floor drawn outside the walls, makes a different room.
-- No scene joins a collection while the other has a look-alike of it, even one from an earlier build.
+- No scene joins a collection while the other has a look-alike of it, even one from an earlier build, or one that joined while the scene was being compared.
 - In every scene that wasn't returned, the robot fits at the start, and either has a route to the goal, or has none and that was declared. A returned scene really has the fault that's saved with it, and can never be accepted.
 - A scene is accepted only by a custodian, after a reviewer approved it. Those two and its designer are three different people.
 - Only the admin sets roles.
@@ -152,13 +154,14 @@ This last group of proofs covers the code that decides each answer, which is tod
 ## What's checked at run time
 
 - Each scene on a page is checked to belong to its list, so no list has a scene that it shouldn't.
-- The rules on who may change what, in `State.rules`, are proved, and also checked before each change is saved.
+- The rules on who may change what, in `State.rules`, are proved, and also checked before each change is saved. The one on look-alikes is only proved, since checking it again would hold up other writes.
 
 ## What's only tested
 
 - That no list leaves a scene out, including a release's, and each list's order and pages. Generated runs compare the lists and their order, the reports and the refusals with a plain model.
 - That a plan is the floor that's joined to the start or the goal, which is compared with a plain model, and that a list of similar scenes considers every scene.
 - That no other reply has a likeness, that data with look-alikes on both sides opens and stops no other work, and that comparing takes under two seconds at 2,000 scenes of 64 by 64 and 200 of 256 by 256.
+- That other writes go ahead of a slow acceptance, and that neither fails because of the other. slow/acceptance.stet tries that at full size, which takes some minutes. Run it from an empty folder, with the built server's path in `PROGRAM`, a free port in `PORT` and that port's address in `URL`.
 - That the routes pass on the real caller and send what `State` returns, and that a scene's status, notice and `copy_of` are right.
 - Which refusal a withdrawal gets, that it can be repeated with its `Idempotency-Key`, and that scenes from earlier builds can be withdrawn.
 - That anyone who can sign up can be given a role, that one admin can't give another a role, and that logging out ends a token.

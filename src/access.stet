@@ -184,14 +184,14 @@ pub proof fn test_room_is_only_shown_in_review(
 pub fn keeps_secret(
   edit state: State,
   tx: Tx,
-  secret_id: Str,
+  screening: Screening,
   viewer: Viewer,
   asked_id: Str,
 ) -> Bool fails nothing {
   claim result
 
-  if viewer.role is :custodian { return true }
+  if viewer.role is :custodian or screening.collection is :practice { return true }
   before = state.show_scene(viewer, asked_id)
-  _ = state.accept(tx, secret_id, :test) catch _ {}
+  _ = state.accept(tx, screening) catch _ {}
   state.show_scene(viewer, asked_id) == before
 }

@@ -111,23 +111,21 @@ pub fn State.review(edit self, tx: Tx, id: Str, flaw: Flaw?) -> SceneView {
   @summary(viewer, id, scene)
 }
 
-pub fn State.accept(edit self, tx: Tx, id: Str, collection: Collection) -> SceneView {
+// Whatever has happened since the screening counts, so an old one only makes this slower.
+pub fn State.accept(edit self, tx: Tx, screening: Screening) -> SceneView {
   claim succeeds
-    == ((old self).may_judge(tx.user_id, :custodian, id, :approved)
-      and not (old self).is_across_divide(id, collection)
-      and not (old self).has_look_alike_across(id, collection))
+    == ((old self).may_judge(tx.user_id, :custodian, screening.id, :approved)
+      and not (old self).is_across_divide(screening.id, screening.collection)
+      and not (old self).has_look_alike_across(screening.id, screening.collection))
   claim if fails { identical(self, old self) }
   claim if succeeds {
-    @scenes.row(id) is some(saved) and saved.stage.collection() == collection
+    @scenes.row(screening.id) is some(saved) and saved.stage.collection() == screening.collection
   }
 
+  Screening { id, collection, .. } = screening
   viewer = @viewer(tx.user_id)
-  var scene = @scene_to_place(viewer, id)
-  if @rooms.get(scene.fingerprint) is some(known) and known.collection != collection {
-    fail error.conflict("A copy of this room is in the other collection.", code: "crosses_divide")
-  }
-
-  if @finds_look_alike(id, scene, collection.other()) {
+  var scene = @scene_to_accept(viewer, id, collection)
+  if not @suspects(screening, scene).is_empty() {
     fail error.conflict(
       "A look-alike of this room is in the other collection.",
       code: "too_similar",
@@ -154,6 +152,15 @@ pub fn State.decline(edit self, tx: Tx, id: Str) -> SceneView {
   scene.custodian = tx.user_id
   @scenes.put(id, scene)
   @summary(viewer, id, scene)
+}
+
+fn State.scene_to_accept(self, viewer: Viewer, id: Str, collection: Collection) -> Scene {
+  scene = @scene_to_place(viewer, id)
+  if @rooms.get(scene.fingerprint) is some(known) and known.collection != collection {
+    fail error.conflict("A copy of this room is in the other collection.", code: "crosses_divide")
+  }
+
+  scene
 }
 
 fn State.scene_to_place(self, viewer: Viewer, id: Str) -> Scene {

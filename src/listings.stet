@@ -54,7 +54,7 @@ spec fn State.shows_page(self, viewer: Viewer, listing: Listing, page: ScenePage
 pub fn State.own_scenes(self, viewer: Viewer, paging: Paging) -> ScenePage {
   claim @shows_page(viewer, :own, result)
 
-  var rows = @scenes.all_by(it => it.designer).under(viewer.id)
+  var rows = @scenes.all_by(it => it.own).under(viewer.id)
   if @last_listed(viewer, :own, paging.from) is some((id, last)) {
     rows = rows.after((viewer.id, last.submitted_at, last.sequence, id))
   }

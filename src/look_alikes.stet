@@ -36,6 +36,17 @@ spec fn State.has_look_alike_across(self, id: Str, collection: Collection) -> Bo
   }
 }
 
+// No scene that the change accepts has a look-alike in the other collection. This is only proved,
+// since it would take too long to check in a change. It isn't part of `is_valid`, because
+// look-alikes from an earlier build may be on opposite sides.
+fn State.keeps_look_alikes_apart(self, before: State) -> Bool {
+  @scenes.all_changes(before.scenes, (id, was, now) => {
+    scene = at_new_stage(was, now) else return true
+    collection = scene.stage.collection() else return true
+    @suspects(Screening(id, collection), scene).is_empty()
+  })
+}
+
 fn State.plan(self, id: Str) -> Plan? {
   layout = try @layouts.get(id)
   layout.plan()
@@ -64,23 +75,6 @@ fn State.compare(self, subject: Subject, id: Str, scene: Scene) -> Likeness {
   stencil = subject.stencil else return 0
   other = @plan(id) else return 0
   stencil.likeness(other)
-}
-
-// Whether the collection has a look-alike of this scene, released or not.
-fn State.finds_look_alike(self, id: Str, scene: Scene, collection: Collection) -> Bool {
-  claim if @scenes.row(id) == scene { result == @has_look_alike_across(id, collection.other()) }
-
-  subject = @subject(id, scene)
-  accepted = @accepted(collection)
-  for done, (other_id, other) in accepted {
-    invariant if @scenes.row(id) == scene {
-      every i in 0..done { @likeness(id, accepted[i].0) < 60 }
-    }
-
-    if @compare(subject, other_id, other) >= least_look_alike { return true }
-  }
-
-  false
 }
 
 fn State.accepted(self, collection: Collection) -> List<(Text, Scene)> {

@@ -14,8 +14,8 @@
 // - An old password or token outlasts a change of password. server/members ends both in one change.
 // - A replaced admin has any power. people.stet takes their rank in the change that adds the next
 //   one, and `State.rules` lets no change give it back.
-// - A scene joins a collection while the other has a look-alike of it. `State.rules` refuses that,
-//   by the comparison in look_alikes.stet.
+// - A scene joins a collection while the other has a look-alike of it. `State.accept` refuses that,
+//   by the comparison in screening.stet, and `State.rules` has every change prove it.
 // - Likeness depends on which plan is laid on which, or how one is turned. symmetry.stet rules that
 //   out.
 // - Anyone but a custodian learns of a likeness. Only `State.similar` gives one, and secrecy.stet

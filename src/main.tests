@@ -618,6 +618,19 @@ test "when two custodians send look-alikes to opposite sides at once, only one s
   })
 }
 
+test "a repeated acceptance gets its first reply, even while the first is under way"
+    with scenarios {
+  with_server(() => {
+    team = Team()
+    path = team.approved(design(galley))
+    retrying = team.custodian.with_header("idempotency-key", "key")
+    replies = simulate(only: [], () => tasks.map_index(2, _ => accept(retrying, path, "test")))
+    last = accept(retrying, path, "test")
+    expect last.status() == 200 and replies.all(it => it.body == last.body)
+    expect is_wrong_stage(accept(team.custodian, path, "test"))
+  })
+}
+
 fn Team.publish(self) -> Reply { @custodian.post("/releases", "") }
 
 test "a release has every scene accepted before it, reports what's missing, and never changes"

@@ -3,10 +3,11 @@ import codec
 import error
 import json { Json }
 import server/http { Created, Reply, Request, Response, SignedIn }
+import server/saved_state
 import server/verbs { Verbs }
 import ./inspection { Design, inspect }
 import ./scene { Collection, Flaw }
-import ./state { database, Paging, ScenePage, SceneView, SimilarPage }
+import ./state { database, Paging, ScenePage, SceneView, Screening, SimilarPage }
 
 pub fn add_routes(edit router: http.Router<Text>) {
   // The largest grid alone takes 64 KiB.
@@ -25,7 +26,12 @@ pub fn add_routes(edit router: http.Router<Text>) {
   // Only a custodian gets that far.
   router.with(http.Options { cpu: 30s }, group => {
     group.read("GET /scenes/:id/similar", list_similar)
-    group.write("POST /scenes/:id/accept", accept)
+
+    // Others' work can slow an acceptance down, so it may take far longer than on an idle server.
+    group.with(
+      http.Options { time_limit: 5m },
+      slow => slow.write("POST /scenes/:id/accept", accept),
+    )
   })
 }
 
@@ -91,9 +97,24 @@ fn reject(caller: SignedIn<Text>, request: Request, id: Str, rejection: Rejectio
 data Acceptance is Json { collection: Collection }
 
 fn accept(caller: SignedIn<Text>, request: Request, id: Str, chosen: Acceptance) -> Response {
-  database.write(request, caller, (state, tx) => {
-    http.json_of(200, state.accept(tx, id, chosen.collection))
-  })
+  screening = screen(caller, request, Screening(id, chosen.collection)) catch refusal {
+    // If this is a repeat, the write gives its first reply instead.
+    return database.write(request, caller, (_, _) => fail refusal)
+  }
+
+  database.write(request, caller, (state, tx) => http.json_of(200, state.accept(tx, screening)))
+}
+
+// The largest scenes take about a millisecond each to compare.
+const most_left_for_change = 100
+
+// Goes on until it has nearly caught up with the scenes that are accepted meanwhile.
+fn screen(caller: SignedIn<Text>, request: Request, take screening: Screening) -> Screening {
+  loop {
+    state = database.state()
+    screening = saved_state.read(request, state, _ => screening.brought_up_to(state, caller.id))
+    if screening.backlog(database.state()) <= most_left_for_change { return screening }
+  }
 }
 
 fn decline(caller: SignedIn<Text>, request: Request, id: Str) -> Response {

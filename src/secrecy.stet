@@ -53,13 +53,16 @@ spec fn State.has_like_release(self, other: State, number: Int) -> Bool {
 }
 
 // So the proofs below cover a State and what it becomes when a scene joins the test collection.
-pub fn accepting_for_test_is_unseen(edit state: State, tx: Tx, id: Str) -> ProofOnly<Bool>
-    fails nothing {
+pub fn accepting_for_test_is_unseen(
+  edit state: State,
+  tx: Tx,
+  screening: Screening,
+) -> ProofOnly<Bool> fails nothing {
   claim result
 
   spec before = state
-  _ = state.accept(tx, id, :test) catch _ {}
-  proof_only(state.looks_like(before))
+  _ = state.accept(tx, screening) catch _ {}
+  proof_only(if screening.collection is :test { state.looks_like(before) })
 }
 
 type Outcome<T> = replied(T) | refused(error.Error)
@@ -147,15 +150,31 @@ pub fn placing_keeps_secrets(
   edit other: State,
   tx: Tx,
   id: Str,
-  collection: Collection?,
+  screening: Screening?,
 ) -> ProofOnly<Bool> fails nothing {
   claim result
 
-  agree(edit one, edit other, tx, state => if collection is some(side) {
-    state.accept(tx, id, side)
+  agree(edit one, edit other, tx, state => if screening is some(done) {
+    state.accept(tx, done)
   } else {
     state.decline(tx, id)
   })
+}
+
+pub fn screening_keeps_secrets(
+  edit one: State,
+  edit other: State,
+  tx: Tx,
+  screening: Screening,
+) -> ProofOnly<Bool> fails nothing {
+  claim result
+
+  agree(
+    edit one,
+    edit other,
+    tx,
+    state => screening.brought_up_to(Frozen.of(copy state), tx.user_id),
+  )
 }
 
 pub fn publishing_keeps_secrets(edit one: State, edit other: State, tx: Tx) -> ProofOnly<Bool>

@@ -1,6 +1,6 @@
 // The stored data, and the rules that every change to it follows.
-part access, admission, divide, listings, look_alikes, quota, releases, reports, secrecy, valid
-part withdrawals
+part access, admission, divide, listings, look_alikes, quota, releases, reports, screening
+part secrecy, valid, withdrawals
 
 import server/saved_state { Tx }
 import server/store
@@ -16,18 +16,20 @@ pub const admin_rank = 1
 // The keys of the first three end with a scene's place in a list: its time, its sequence and its
 // id.
 pub data SceneIndexes {
-  designer: store.Index<(Text, Moment, Int, Text)>,
+  own: store.Index<(Text, Moment, Int, Text)>,
   status: store.Index<(Text, Moment, Int, Text)>,
   collection: store.Index<(Text, Int, Moment, Int, Text)>,
   kind: store.Index<(Text, Text)>,
   age: store.Index<(Moment, Int)>,
+  designer: store.Index<(Text, Moment)>,  // The quota's proof can't follow a walk of `own`.
 }
 
 pub SceneIndexes is store.Indexes<Text, Scene> {
   fn add_keys(edit self, id: Text, scene: Scene) {
     Scene { submitted_at, sequence, .. } = scene
     @age.add((submitted_at, sequence))
-    @designer.add((scene.designer, submitted_at, sequence, id))
+    @designer.add((scene.designer, submitted_at))
+    @own.add((scene.designer, submitted_at, sequence, id))
     @status.add((scene.stage.status().name, submitted_at, sequence, id))
     if scene.stage is :accepted(collection, first_release) {
       @collection.add((collection.name, first_release, submitted_at, sequence, id))
@@ -55,7 +57,7 @@ pub const database = saved_state.Database<State>.new()
 pub State is saved_state.Stored {
   keeps_members = true
 
-  // These are proved for every route, and checked again before each change is saved.
+  // These are proved for every route. Those with a name are checked again before a change is saved.
   fn rules(before: State, after: State, edit tx: Tx) {
     State { roles, scenes, layouts, rooms, releases, quota } = after
 
@@ -95,16 +97,6 @@ pub State is saved_state.Stored {
     kept_divide = tx.keeps_rule("a room and its copies are on one side of the divide", on_one_side)
     proved require kept_divide
 
-    // Look-alikes from an earlier build may be on opposite sides, so this isn't in `is_valid`.
-    kept_apart = scenes.all_changes(before.scenes, (id, was, now) => {
-      scene = at_new_stage(was, now) else return true
-      collection = scene.stage.collection() else return true
-      not after.finds_look_alike(id, scene, collection.other())
-    })
-
-    kept_unlike = tx.keeps_rule("no scene is accepted across from a look-alike", kept_apart)
-    proved require kept_unlike
-
     numbered = releases.all_changes(before.releases, (number, was, _) => {
       was is none
         and number == before.releases.size() + 1
@@ -123,6 +115,7 @@ pub State is saved_state.Stored {
     proved require kept_releases
 
     if not tx.skips_proof {
+      proved require if after.keeps_look_alikes_apart(before) returns kept_apart { kept_apart }
       proved require after.withdraws_only_own(before, tx.user_id)
       proved require after.keeps_withdrawn(before)
       proved require after.has_same_releases(before)

@@ -214,8 +214,14 @@ test "a room and its copies are on one side of the divide" {
   expect broken_rule(before, "cy", state => state.rooms.remove("galley")) == rule
 }
 
+// `State.rules` has this proved, and never runs it.
+fn keeps_apart(before: State, make_edit: fn(edit State)) -> Bool {
+  var after = copy before
+  make_edit(edit after)
+  after.keeps_look_alikes_apart(before)
+}
+
 test "no scene is accepted across from a look-alike" {
-  rule = "no scene is accepted across from a look-alike"
   var before = holding(approved)
   before.layouts.put("s", samples.scene_a)
   before.layouts.put("m", samples.scene_m())
@@ -224,17 +230,18 @@ test "no scene is accepted across from a look-alike" {
   joining = placed_by("cy", :accepted(:practice, 1))
   for stage in stages {
     before.scenes.put("m", Scene { ..approved, fingerprint: "moved", stage })
-    broken = rule_against(before, "cy", joining)
-    if stage is :accepted(:test, _) { expect broken == rule } else { expect broken is none }
+    expect rule_against(before, "cy", joining) is none
+    expect keeps_apart(before, state => state.scenes.put("s", joining))
+      == (stage is not :accepted(:test, _))
   }
 
   before.scenes.put("m", Scene { ..approved, fingerprint: "moved" })
-  both_at_once = broken_rule(before, "cy", state => {
+  both_at_once = keeps_apart(before, state => {
     state.scenes.put("s", joining)
     state.scenes.put("m", Scene { ..placed_by("cy", :accepted(:test, 1)), fingerprint: "moved" })
   })
 
-  expect both_at_once == rule
+  expect not both_at_once
 }
 
 const release = Release {
@@ -292,6 +299,7 @@ test "a test scene can seem withdrawn after its release, and across from an olde
   before.layouts.put("m", samples.scene_m())
   before.rooms.put("galley", KnownRoom { collection: :test, first_scene: "s" })
   expect rule_against(before, "dee", seemingly_withdrawn) is none
+  expect keeps_apart(before, state => state.scenes.put("s", seemingly_withdrawn))
 }
 
 test "a test scene that seems withdrawn is shown as a withdrawn one, except to a custodian" {
@@ -306,4 +314,81 @@ test "a test scene that seems withdrawn is shown as a withdrawn one, except to a
   expect state.show_scene(cy, "s") == holding(secret)
     .show_scene(cy, "s")
     .map(it => SceneView { ..it, withdrawn_by_designer: true })
+}
+
+type Look = Int where 0 <= it < 4
+type Event = join(Look, Collection) | screen | withdraw | dismiss
+type Events = List<Event> where it.size <= 8
+
+// The third is a look-alike of the first two, and the last is like none of them.
+fn State.add_approved(edit self, id: Str, look: Look) {
+  layout = [
+    samples.scene_a,
+    samples.without(samples.scene_a, "SC"),
+    samples.without(samples.scene_a, "C"),
+    samples.widened(samples.scene_a, 2),
+  ][look]
+  @scenes.put(id, Scene { ..approved, fingerprint: "look {look}" })
+  @layouts.put(id, layout)
+}
+
+// Returns the code of the refusal, if there is one.
+fn State.try_accept(edit self, person: Str, screening: Screening) -> Text? {
+  _ = @accept(saved_state.fake_tx(person, Moment.epoch(), 0), screening) catch refusal {
+    return refusal.client_code()
+  }
+
+  none
+}
+
+test "of two look-alikes that were screened at once for opposite sides, only one is accepted" {
+  var state = staffed()
+  state.add_approved("s", 0)
+  state.add_approved("m", 2)
+  seen = Frozen.of(copy state)
+  first = Screening("s", :practice).brought_up_to(seen, "cy")
+  second = Screening("m", :test).brought_up_to(seen, "cy")
+  expect state.try_accept("cy", first) is none
+  expect state.try_accept("cy", second) == "too_similar"
+}
+
+test "whatever happens during or after a screening, it changes no answer" (
+  look: Look,
+  collection: Collection,
+  events: Events,
+) {
+  var state = staffed(), screening = Screening("s", collection)
+  state.roles.put("cal", :custodian)
+  state.add_approved("s", look)
+  for i, event in events {
+    match event {
+      :join(other, side) => {
+        state.add_approved("{i}", other)
+        _ = state.try_accept("cal", Screening("{i}", side))
+      }
+      :screen => screening = screening.brought_up_to(Frozen.of(copy state), "cy") catch _ {
+        continue
+      }
+      :withdraw => _ = state.withdraw(saved_state.fake_tx("dee", Moment.epoch(), 0), "s") catch _ {
+        continue
+      }
+      :dismiss => state.roles.remove("cy")
+    }
+  }
+
+  var unscreened = copy state
+  expect state.try_accept("cy", screening)
+    == unscreened.try_accept("cy", Screening("s", collection))
+}
+
+test "a screening leaves just the scenes that have joined since to be compared" {
+  var state = staffed()
+  state.add_approved("s", 0)
+  var screening = Screening("s", :test)
+  for id in ["earlier", "later"] {
+    screening = screening.brought_up_to(Frozen.of(copy state), "cy")
+    state.add_approved(id, 3)
+    expect state.try_accept("cy", Screening(id, :practice)) is none
+    expect screening.backlog(state) == 1 and state.uncleared(screening).map(it => it.0) == [id]
+  }
 }
