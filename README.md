@@ -57,7 +57,15 @@ If D overlapping cells differ, and S is the lesser of how many are open in both 
 
 **Look-alikes from an earlier build** may already be on opposite sides. They stay there, and in releases. To find them, a custodian goes through every page of `GET /collections/test`, and for each scene, every page of `GET /scenes/:id/similar`. Each entry whose `collection` is `practice` and whose `likeness` is 60 or more is such a pair.
 
-**Likeness misses** these, so a custodian still has to look:
+**One small change can get a test room into practice, with an empty list of similar scenes.** So an empty list doesn't show that a room is new, and a custodian still has to look. Each of these can be enough:
+
+- A doorway in a small room's outer wall.
+- A row of floor added to a small room.
+- A chair that closes an inner doorway.
+- A goal on new floor outside the walls.
+- A border of floor, which does it for large rooms too.
+
+**Likeness also misses** these:
 
 - Much of the furniture moved, added or taken away. In a nearly empty room, that can be one chair, since outer walls aren't part of a plan.
 - A scale other than 2, 3 or 4, such as 1.5 or 5, or a room that's stretched, extended or cut down by more than a tenth.
@@ -65,7 +73,7 @@ If D overlapping cells differ, and S is the lesser of how many are open in both 
 - A room inside a larger one, or one with a gap in its wall that joins it to floor outside.
 - A near copy whose start and goal are in another walled-off part of the grid.
 
-It can also refuse rooms that were drawn independently. Any two empty rectangles of about the same size have 100.
+**Rooms of one L shape are often look-alikes, whatever their furniture,** so rooms that were drawn independently get refused. In one trial, furnished rooms of 15 to 30 cells a side each had a quarter walled off. With 100 in test, 177 of 200 others were refused for practice. And any two empty rectangles of about the same size have 100.
 
 **Comparing takes longer as scenes are added.** Across from 2,000 scenes of 64 by 64, or 200 of 256 by 256, accepting another of that size took about 0.1 s on four cores. Across from 24,000 of the largest mazes it took 15 to 21 s. Listing similar scenes can take as long.
 
