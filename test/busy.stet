@@ -45,16 +45,18 @@ fn main() {
   taken = cast.slow_down_to(1.5s, mazes_at_a_time: 500)
   for interruption in Interruption.all {
     id = cast.team.approved(if interruption is :look_alike { lounge(4) } else { closet })
+    began = Clock.monotonic()
     ((outcome, accepted_at), interrupted_at) = tasks.all(
       () => (cast.team.accept(id, "test"), Clock.monotonic()),
       () => {
-        _ = tasks.sleep(taken / 10)
+        _ = tasks.sleep(taken / 20)
         interrupt(cast, interruption, id)
         Clock.monotonic()
       },
     )
 
-    if accepted_at - interrupted_at < taken / 10 { panic("a {interruption.name} had to wait") }
+    lead = accepted_at - interrupted_at
+    if lead < (accepted_at - began) / 4 { panic("a {interruption.name} had to wait") }
     if outcome != outcome_after(interruption) { panic("a {interruption.name} led to {outcome}") }
   }
 
