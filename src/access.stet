@@ -63,13 +63,12 @@ spec fn SceneView.describes(self, id: Str, scene: Scene) -> Bool {
     and @submitted_at == scene.submitted_at
 }
 
-// Nobody is shown a withdrawn scene as if it weren't. Only a custodian is ever sent the warning,
-// and only of a withdrawn scene that's still in the test collection.
+// Nobody is shown a withdrawn scene as if it weren't. The warning is sent just to custodians, of
+// each withdrawn scene that's still in the test collection.
 spec fn SceneView.warns_rightly(self, viewer: Viewer, scene: Scene) -> Bool {
+  is_due = viewer.role is :custodian and was_withdrawn(scene) and scene.stage is :accepted(:test, _)
   was_withdrawn(scene) == (@status is :withdrawn or @withdrawn_by_designer == true)
-    and if @withdrawn_by_designer is some(is_flagged) {
-      is_flagged and viewer.role is :custodian and scene.stage is :accepted(:test, _)
-    }
+    and if is_due { @withdrawn_by_designer == true } else { @withdrawn_by_designer is none }
 }
 
 // The first scene that was accepted with the same room.
