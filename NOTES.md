@@ -4,21 +4,17 @@
 None.
 
 ## Rules that must always hold
-1. A room and its rotated or mirrored copy never land on opposite sides of the practice and test divide.
-2. A scene whose goal the robot can't reach is returned, unless that was declared deliberate. A goal that it can reach is never called unreachable.
-3. Anyone but a custodian is shown a scene's layout in just two cases: while it's in review, to reviewers and its designer, and once it's in the practice collection, to every role. So only a custodian is shown a test scene's layout. Another scene with the same room is shown while it's in review, like any other, since hiding it would confirm a guess. Nothing that others are sent says which scenes are in the test collection, and no rejection notice reveals a layout.
-4. A scene is accepted only after a reviewer has approved it and a custodian has placed it, and its designer, reviewer and custodian are three different people.
-5. Releases are numbered 1, 2, 3 and so on. Each has every scene accepted before it, never changes, and reports exactly how many scenes it has of each kind of room, and which kinds it lacks.
-6. No submission takes a person over the quota, even among simultaneous ones, and whether it's refused depends on no secret.
-7. Once a password is changed, neither the old one nor any earlier token works.
-8. A replaced admin can never again list people, or give or take a role.
-9. No scene joins a collection while the other has a look-alike of it, even when custodians act at once, and however long accepting takes.
-10. Likeness is the same in both directions, and rotating or mirroring a plan doesn't change it.
-11. Only a custodian is ever told a likeness, and no reply to anyone else depends on one.
-12. Only the person who submitted a scene can withdraw it.
-13. Once a scene is withdrawn, nobody can go on to approve or accept it, even when people act at once or an acceptance is already under way.
-14. No start adds an admin with a password that sign-up would refuse.
-15. Only a custodian can learn that a withdrawn scene is still in the test collection.
+1. A room and its rotated or mirrored copy never land on opposite sides of the practice and test divide. Nor does a scene join a collection while the other has a look-alike of it, even when custodians act at once, and however long accepting takes.
+2. Likeness is the same in both directions, and rotating or mirroring a plan doesn't change it.
+3. A scene whose goal the robot can't reach is returned, unless that was declared deliberate. A goal that it can reach is never called unreachable.
+4. Only a custodian is told which scenes are in the test collection, including those that were withdrawn, or is told a likeness. No reply to anyone else depends on a likeness, and no rejection notice reveals a layout. Others are shown a scene's layout in just two cases: while it's in review, to reviewers and its designer, and once it's in the practice collection, to every role. A copy of a test room is shown in review like any other scene, since hiding it would confirm a guess.
+5. A scene is accepted only after a reviewer has approved it and a custodian has placed it, and its designer, reviewer and custodian are three different people.
+6. Only the person who submitted a scene can withdraw it. Nobody can then go on to approve or accept it, even when people act at once or an acceptance is already under way.
+7. Releases are numbered 1, 2, 3 and so on. Each has every scene accepted before it, never changes, and reports exactly how many scenes it has of each kind of room, and which kinds it lacks.
+8. No submission takes a person over the quota, even among simultaneous ones, and whether it's refused depends on no secret.
+9. Once a password is changed, neither the old one nor any earlier token works.
+10. A replaced admin can never again list people, or give or take a role.
+11. No start adds an admin with a password that sign-up would refuse.
 
 ## Other rules
 The owner has decided these:

@@ -1,30 +1,28 @@
 // A service that admits simulated rooms to a robot's practice and test collections.
 //
-// What must never happen, and what stops it:
-// - A room and its copy are on opposite sides of the divide. copies.stet gives them one
-//   fingerprint, `State.rules` keeps a fingerprint on one side, and divide.stet joins the two.
-// - An undeclared unreachable goal gets in. Every change has to prove that each scene's verdict is
-//   true of its saved layout (valid.stet), which rests on the claims of reach.stet.
-// - A secret room is revealed. Replies about scenes are made in access.stet, under its claims,
-//   notices have the fixed words in scene.stet, and secrecy.stet compares what outsiders are told.
-// - A scene skips a step, or one person takes two of them. `State.allows_step` refuses that.
-// - A release changes, takes the wrong number or has a false report. `State.rules` refuses the
-//   first two, and reports.stet rules out the third.
-// - A submission takes someone over the quota. `State.rules` refuses that, by quota.stet's count.
-// - An old password or token outlasts a change of password. server/members ends both in one change.
-// - A replaced admin has any power. people.stet takes their rank in the change that adds the next
-//   one, and `State.rules` lets no change give it back.
-// - A scene joins a collection while the other has a look-alike of it. `State.accept` refuses that,
-//   by the comparison in screening.stet, and `State.rules` has every change prove it.
-// - Likeness depends on which plan is laid on which, or how one is turned. symmetry.stet rules that
-//   out.
-// - Anyone but a custodian learns of a likeness. Only `State.similar` gives one, and secrecy.stet
-//   covers it.
-// - Someone withdraws another person's scene, or a withdrawn one goes on to be approved or
-//   accepted. `State.allows_step` refuses both, and withdrawals.stet has every change prove it.
-// - A start adds an admin with a password that sign-up would refuse. people.stet checks it first.
-// - Anyone but a custodian learns that a withdrawn scene is in the test collection. `State.summary`
-//   warns only custodians, and secrecy.stet covers it.
+// What must never happen, in the order of the rules in NOTES.md, and what stops it:
+// 1. A room and its copy are on opposite sides of the divide. copies.stet gives them one
+//    fingerprint, `State.rules` keeps a fingerprint on one side, and divide.stet joins the two.
+//    Or a scene joins a collection while the other has a look-alike of it. `State.accept` refuses
+//    that, by the comparison in screening.stet, and `State.rules` has every change prove it.
+// 2. Likeness depends on which plan is laid on which, or how one is turned. symmetry.stet rules
+//    that out.
+// 3. An undeclared unreachable goal gets in. Every change has to prove that each scene's verdict is
+//    true of its saved layout (valid.stet), which rests on the claims of reach.stet.
+// 4. Anyone but a custodian learns a secret. Replies about scenes are made in access.stet, under
+//    its claims, only `State.similar` gives a likeness, and notices have the fixed words in
+//    scene.stet. secrecy.stet proves that what outsiders are told depends on no secret.
+// 5. A scene skips a step, or one person takes two of them. `State.allows_step` refuses that.
+// 6. Someone withdraws another person's scene, or a withdrawn one goes on to be approved or
+//    accepted. `State.allows_step` refuses both, and withdrawals.stet has every change prove it.
+// 7. A release changes, takes the wrong number or has a false report. `State.rules` refuses the
+//    first two, and reports.stet rules out the third.
+// 8. A submission takes someone over the quota. `State.rules` refuses that, by quota.stet's count.
+// 9. An old password or token outlasts a change of password. server/members ends both in one
+//    change.
+// 10. A replaced admin has any power. people.stet takes their rank in the change that adds the next
+//    one, and `State.rules` lets no change give it back.
+// 11. A start adds an admin with a password that sign-up would refuse. people.stet checks it first.
 import cores
 import settings
 import system
