@@ -18,6 +18,11 @@ fn with_server(scenario: fn()) {
   scenarios.run(main, settings: ["ADMIN_NAME=root", "ADMIN_PASSWORD=root password"], scenario)
 }
 
+fn crash_and_restart() {
+  kill()
+  start([])
+}
+
 fn enter(path: Str, name: Str) -> TestClient {
   as_user(name).with_login(anonymous().post(path, "name={name}&password={name}+password", :form))
 }
@@ -27,6 +32,12 @@ fn log_in(name: Str) -> TestClient { enter("/login", name) }
 
 fn appoint(admin: TestClient, name: Str, role: Str) -> Reply {
   admin.put("/people/{name}/role", json.object().put("role", role).finish())
+}
+
+fn dismiss(admin: TestClient, name: Str) -> Reply { admin.delete("/people/{name}/role") }
+
+fn with_key(person: TestClient, key: Str) -> TestClient {
+  person.with_header("idempotency-key", key)
 }
 
 test "only the admin hands out roles, and can't take one" with scenarios {
@@ -70,7 +81,7 @@ test "whoever can sign up, by whatever name, can be given a role and lose it" wi
       person = as_user(name).with_login(reply)
       expect appoint(admin, name.percent_encode(), "designer").status() == 200
       expect person.get("/scenes").status() == 200
-      expect admin.delete("/people/{name.percent_encode()}/role").status() == 204
+      expect dismiss(admin, name.percent_encode()).status() == 204
       expect person.get("/scenes").status() == 403
     }
   })
@@ -88,8 +99,7 @@ test "logging out ends just that token, for good" with scenarios {
     expect first.post("/logout", "").status() == 204
     expect first.get("/collections/test").status() == 401
 
-    kill()
-    start([])
+    crash_and_restart()
     expect first.get("/collections/test").status() == 401
     expect second.get("/collections/test").status() == 200
   })
@@ -127,8 +137,7 @@ test "a scene with a reachable goal goes to review, and outlasts a crash" with s
     reply = submit(team.designer, design(galley))
     expect reply.status() == 201 and reply.text_at("status") == "in_review"
 
-    kill()
-    start([])
+    crash_and_restart()
     for person in [team.designer, team.reviewer, team.custodian] {
       shown = person.get("/scenes/{reply.text_at("id")}")
       expect shown.json_at("layout") == json.encode(design(galley).layout)
@@ -213,6 +222,12 @@ fn Team.submitted(self, wanted: Design) -> Text {
 
 fn approve(reviewer: TestClient, path: Str) -> Reply { reviewer.post("{path}/approve", "") }
 
+fn reject(reviewer: TestClient, path: Str, flaw: Flaw = :wrong_kind) -> Reply {
+  reviewer.post("{path}/reject", json.object().put("reason", flaw.name).finish())
+}
+
+fn decline(custodian: TestClient, path: Str) -> Reply { custodian.post("{path}/decline", "") }
+
 test "only a reviewer approves a scene, and only while it's in review" with scenarios {
   with_server(() => {
     team = Team()
@@ -234,7 +249,7 @@ test "a rejection has a fixed reason, with no layout and no words of the reviewe
       expect team.reviewer.post("{path}/reject", gossip).status() == 400
     }
 
-    expect team.reviewer.post("{path}/reject", `{"reason":"wrong_kind"}`).status() == 200
+    expect reject(team.reviewer, path).status() == 200
     shown = team.designer.get(path)
     expect shown.text_at("status") == "rejected" and shown.text_at("notice.reason") == "wrong_kind"
     expect not shown.contains("layout")
@@ -247,7 +262,7 @@ test "a rejection's notice has the reason that the reviewer chose, and that reas
     team = Team()
     for flaw in Flaw.all {
       path = team.submitted(design(galley))
-      _ = team.reviewer.post("{path}/reject", json.object().put("reason", flaw.name).finish())
+      _ = reject(team.reviewer, path, flaw)
       expect team.designer.get(path).json_at("notice")
         == json.object().put("reason", flaw.name).put("message", flaw.message).finish()
     }
@@ -288,8 +303,7 @@ test "a copy of a room can only join the collection that the room is in" with sc
   with_server(() => {
     team = Team()
     original = team.accepted(design(galley), home)
-    kill()
-    start([])
+    crash_and_restart()
     for grid in [galley, rotated_galley, mirrored_galley] {
       path = team.approved(design(grid, :office))
       shown = team.custodian.get(path)
@@ -324,14 +338,14 @@ test "only a custodian who is new to a scene places it, once, after its review" 
     path = team.approved(design(galley))
     for person in [team.designer, team.reviewer] {
       expect accept(person, path, "test").text_at("error") == "wrong_role"
-      expect person.post("{path}/decline", "").text_at("error") == "wrong_role"
+      expect decline(person, path).text_at("error") == "wrong_role"
       _ = appoint(team.admin, person.name, "custodian")
       expect accept(person, path, "test").text_at("error") == "own_work"
     }
 
     expect accept(team.custodian, path, "test").status() == 200
     expect accept(team.custodian, path, "practice").text_at("error") == "wrong_stage"
-    expect team.custodian.post("{path}/decline", "").text_at("error") == "wrong_stage"
+    expect decline(team.custodian, path).text_at("error") == "wrong_stage"
   })
 }
 
@@ -395,7 +409,7 @@ test "a copy of a test room is declined in the same words as any other scene" wi
     _ = team.accepted(design(galley), "test")
     for grid in [mirrored_galley, study] {
       path = team.approved(design(grid))
-      expect team.custodian.post("{path}/decline", "").text_at("status") == "declined"
+      expect decline(team.custodian, path).text_at("status") == "declined"
       shown = team.designer.get(path)
       expect shown.json_at("notice")
         == `{"reason":"not_selected","message":"The scene wasn't selected."}`
@@ -502,7 +516,7 @@ test "similar scenes of any status are listed in pages, oldest first" with scena
       mirrored(scene_a),
     ]
     paths = layouts.map(layout => team.submitted(design_of(layout)))
-    _ = team.reviewer.post("{paths[1]}/reject", `{"reason":"wrong_kind"}`)
+    _ = reject(team.reviewer, paths[1])
     expect paths.map(path => team.custodian.get(path).text_at("status"))
       == ["returned", "rejected", "returned", "returned", "in_review"]
 
@@ -555,8 +569,7 @@ test "a look-alike can only join the collection that the room is in" with scenar
       expect refused.status() == 409 and refused.text_at("error") == "too_similar"
       expect refused.text_at("message") == "A look-alike of this room is in the other collection."
       expect team.custodian.get(m).text_at("status") == "approved"
-      kill()
-      start([])
+      crash_and_restart()
     }
 
     expect accept(team.custodian, m, "test").status() == 200
@@ -599,7 +612,7 @@ test "a scene with look-alikes on both sides can only be declined" with scenario
       expect accept(team.custodian, between, collection).text_at("error") == "too_similar"
     }
 
-    expect team.custodian.post("{between}/decline", "").status() == 200
+    expect decline(team.custodian, between).status() == 200
   })
 }
 
@@ -623,7 +636,7 @@ test "a repeated acceptance gets its first reply, even while the first is under 
   with_server(() => {
     team = Team()
     path = team.approved(design(galley))
-    retrying = team.custodian.with_header("idempotency-key", "key")
+    retrying = with_key(team.custodian, "key")
     replies = simulate(only: [], () => tasks.map_index(2, _ => accept(retrying, path, "test")))
     last = accept(retrying, path, "test")
     expect last.status() == 200 and replies.all(it => it.body == last.body)
@@ -656,8 +669,7 @@ test "a release has every scene accepted before it, reports what's missing, and 
     expect second.json_at("practice.kinds")
       == `[{"kind":"kitchen","scenes":2},{"kind":"bedroom","scenes":1}]`
 
-    kill()
-    start([])
+    crash_and_restart()
     expect team.custodian.get("/releases/1").body == first.body
     expect team.custodian.get("/releases").json_at("releases") == "[{second.body},{first.body}]"
     expect listed(team.designer.get("/releases/1/practice")) == [kitchen]
@@ -717,8 +729,7 @@ test "scenes that were saved in one millisecond are listed in the order that the
         expect listed_in_order(team.designer, list, limit) == paths[10..] + paths[..10]
       }
 
-      kill()
-      start([])
+      crash_and_restart()
     }
   })
 }
@@ -766,7 +777,7 @@ test "only a custodian publishes a release, or sees its test side" with scenario
 }
 
 fn publish_once(custodian: TestClient, i: Int) -> Reply {
-  custodian.with_header("idempotency-key", "key-{i}").post("/releases", "")
+  with_key(custodian, "key-{i}").post("/releases", "")
 }
 
 test "whatever fails, releases keep their numbers, with no gap and no repeat" with scenarios {
@@ -786,8 +797,8 @@ test "a dismissed custodian sees nothing more, even by repeating a request" with
     team = Team()
     path = team.accepted(design(galley), "test")
     expect publish_once(team.custodian, 0).contains("missing_kinds")
-    expect team.reviewer.delete("/people/cy/role").status() == 403
-    expect team.admin.delete("/people/cy/role").status() == 204
+    expect dismiss(team.reviewer, "cy").status() == 403
+    expect dismiss(team.admin, "cy").status() == 204
     expect team.custodian.get(path).text_at("error") == "no_role"
     expect publish_once(team.custodian, 0).text_at("error") == "already_done"
   })
@@ -860,15 +871,14 @@ test "every saved scene counts toward the quota, through a restart or a change o
     expect team.designer.post("/scenes", ragged).status() == 400
     _ = team.submitted(design(walled))
     rejected = team.submitted(design(study))
-    expect team.reviewer.post("{rejected}/reject", `{"reason":"wrong_kind"}`).status() == 200
+    expect reject(team.reviewer, rejected).status() == 200
     _ = team.accepted(design(galley), "test")
     expect submit(team.designer, design(study)).text_at("error") == "quota_reached"
 
-    kill()
-    start([])
+    crash_and_restart()
     expect submit(team.designer, design(study)).text_at("error") == "quota_reached"
 
-    expect team.admin.delete("/people/dee/role").status() == 204
+    expect dismiss(team.admin, "dee").status() == 204
     expect submit(team.designer, design(study)).status() == 403
     expect appoint(team.admin, "dee", "designer").status() == 200
     expect submit(team.designer, design(study)).text_at("error") == "quota_reached"
@@ -933,12 +943,12 @@ test "a repeated submission gets its first reply, even at the quota, and counts 
     start(["DAILY_SCENES={quota}"])
     dee = Team().designer
     for i in 0..quota {
-      retrying = dee.with_header("idempotency-key", "key-{i}")
+      retrying = with_key(dee, "key-{i}")
       (first, second) = (submit(retrying, design(galley)), submit(retrying, design(galley)))
       expect first.status() == 201 and second.status() == 201 and second.body == first.body
     }
 
-    expect submit(dee.with_header("idempotency-key", "new"), design(galley)).status() == 429
+    expect submit(with_key(dee, "new"), design(galley)).status() == 429
   })
 }
 
@@ -970,12 +980,11 @@ test "a scene that's withdrawn in review leaves the queue, and can't be reviewed
     for _ in 0..2 {
       expect listed(team.reviewer.get("/queue")).is_empty()
       expect is_wrong_stage(approve(team.reviewer, a))
-      expect is_wrong_stage(team.reviewer.post("{a}/reject", `{"reason":"wrong_kind"}`))
+      expect is_wrong_stage(reject(team.reviewer, a))
       expect team.designer.get("/scenes").json_at("scenes") == "[{reply.body}]"
       for person in [team.designer, team.reviewer] { expect person.get(a).body == reply.body }
       expect team.custodian.get(a).json_at("layout") == json.encode(scene_a)
-      kill()
-      start([])
+      crash_and_restart()
     }
   })
 }
@@ -988,7 +997,7 @@ test "a scene that's withdrawn once approved leaves the queue, and can't be plac
     expect withdraw(team.designer, a).status() == 200
     expect listed(team.custodian.get("/queue")).is_empty()
     for side in ["practice", "test"] { expect is_wrong_stage(accept(team.custodian, a, side)) }
-    expect is_wrong_stage(team.custodian.post("{a}/decline", ""))
+    expect is_wrong_stage(decline(team.custodian, a))
 
     expect team.publish().int_at("number") == 1
     for side in ["practice", "test"] {
@@ -1016,8 +1025,8 @@ test "a scene that isn't waiting can't be withdrawn, and stays as it was" with s
   with_server(() => {
     team = Team()
     (rejected, declined) = (team.submitted(design(galley)), team.approved(design(galley)))
-    _ = team.reviewer.post("{rejected}/reject", `{"reason":"wrong_kind"}`)
-    _ = team.custodian.post("{declined}/decline", "")
+    _ = reject(team.reviewer, rejected)
+    _ = decline(team.custodian, declined)
     withdrawn = team.submitted(design(galley))
     _ = withdraw(team.designer, withdrawn)
     scenes = [
@@ -1066,7 +1075,7 @@ test "withdrawing works at the quota and can be retried, and the scene still cou
     start(["DAILY_SCENES=1"])
     team = Team()
     a = team.submitted(design_of(scene_a))
-    retrying = team.designer.with_header("idempotency-key", "key")
+    retrying = with_key(team.designer, "key")
     (first, second) = (withdraw(retrying, a), withdraw(retrying, a))
     expect first.status() == 200 and second.status() == 200 and second.body == first.body
     expect is_wrong_stage(withdraw(team.designer, a))
@@ -1085,8 +1094,7 @@ test "a test scene seems to be withdrawn, but stays in its collection and in rel
     reply = withdraw(team.designer, a)
     expect reply.status() == 200 and reply.text_at("status") == "withdrawn"
 
-    kill()
-    start([])
+    crash_and_restart()
     for person in [team.designer, team.reviewer] { expect person.get(a).body == reply.body }
     expect is_wrong_stage(withdraw(team.designer, a))
     expect team.custodian.get(a).body.replace(`"withdrawn_by_designer":true,`, "") == before.body
@@ -1128,8 +1136,7 @@ test "a custodian is told that a test scene's designer withdrew it, and nobody e
       }
 
       expect team.custodian.get("/releases/1").body == release.body
-      kill()
-      start([])
+      crash_and_restart()
     }
 
     b = team.approved(design_of(scene_m()))
@@ -1214,8 +1221,7 @@ test "a new password ends the old one and every earlier token, for good" with sc
 
       login = try_login("cy", "a new password")
       expect login.body.replace(login.text_at("token"), reply.text_at("token")) == reply.body
-      kill()
-      start([])
+      crash_and_restart()
     }
   })
 }
@@ -1357,11 +1363,7 @@ fn Team.after_password_request(self) -> Team {
 
 // The statuses that this person gets for listing people, giving sam a role and taking it away.
 fn try_admin_routes(person: TestClient) -> List<Int> {
-  replies = [
-    person.get("/people"),
-    appoint(person, "sam", "custodian"),
-    person.delete("/people/sam/role"),
-  ]
+  replies = [person.get("/people"), appoint(person, "sam", "custodian"), dismiss(person, "sam")]
   replies.map(it => it.status())
 }
 
@@ -1577,8 +1579,8 @@ test "whatever fails as an admin is replaced, there's just one afterward" with s
 }
 
 fn try_to_judge(outsider: TestClient, path: Str) {
-  _ = outsider.post("{path}/reject", `{"reason":"wrong_kind"}`)
-  _ = outsider.post("{path}/decline", "")
+  _ = reject(outsider, path)
+  _ = decline(outsider, path)
 }
 
 // Each of the next seven runs in two worlds. The outsiders then try every route, and the test fails
@@ -1612,7 +1614,7 @@ test "withdrawing a scene tells no outsider whether it had joined the test colle
       () => accept(team.custodian, path, "test"),
     )
     _ = team.publish()
-    retrying = team.designer.with_header("idempotency-key", "key")
+    retrying = with_key(team.designer, "key")
     for designer in [retrying, retrying, team.designer] { _ = withdraw(designer, path) }
     for outsider in [team.designer, team.reviewer] { try_to_judge(outsider, path) }
     _ = team.submitted(design(galley))
@@ -1634,7 +1636,7 @@ test "a designer can't find out whether a guess at a secret room was right" with
     )
     for outsider in [prober.designer, team.reviewer] { try_to_judge(outsider, guessed) }
     guess = prober.approved(design(rotated_galley))
-    _ = team.custodian.post("{guess}/decline", "")
+    _ = decline(team.custodian, guess)
     expect prober.designer.get(guess).text_at("status") == "declined"
   })
 }
@@ -1676,7 +1678,7 @@ test "no route tells the admin, a person with no role or a former custodian of a
     for _ in 0..2 { _ = team.accepted(design([".B", ".."]), "test") }
     cursor = demoted.get("/collections/test?limit=1").text_at("next")
     for former in [dismissed, demoted] { _ = publish_once(former, 0) }
-    expect team.admin.delete("/people/cal/role").status() == 204
+    expect dismiss(team.admin, "cal").status() == 204
     expect appoint(team.admin, "cat", "reviewer").status() == 200
 
     path = team.approved(design(galley))
@@ -1718,10 +1720,10 @@ test "no cursor tells a designer how many scenes others have submitted" with sce
 // Takes a scene to each stage at which its layout is hidden, and returns the last reply.
 fn Team.hide_everywhere(self, grid: Grid) -> Reply {
   _ = @submitted(design(grid, deliberately_unreachable: true))
-  _ = @reviewer.post("{@submitted(design(grid))}/reject", `{"reason":"wrong_kind"}`)
+  _ = reject(@reviewer, @submitted(design(grid)))
   _ = @approved(design(grid))
   _ = withdraw(@designer, @submitted(design(grid)))
-  _ = @custodian.post("{@approved(design(grid))}/decline", "")
+  _ = decline(@custodian, @approved(design(grid)))
   accept(@custodian, @approved(design(grid)), "test")
 }
 
@@ -1753,10 +1755,10 @@ fn set_up_team(name: Str) -> Customer {
 
   _ = team.submitted(design(walled))
   _ = team.submitted(design(rotated_galley))
-  _ = team.reviewer.post("{team.submitted(design(study))}/reject", `{"reason":"wrong_kind"}`)
+  _ = reject(team.reviewer, team.submitted(design(study)))
   _ = team.approved(design(mirrored_galley))
   _ = withdraw(team.designer, team.submitted(design(study)))
-  _ = team.custodian.post("{team.approved(design(study))}/decline", "")
+  _ = decline(team.custodian, team.approved(design(study)))
   _ = team.accepted(design(galley), "test")
   _ = team.accepted(design(study), "practice")
   _ = team.publish()
@@ -1838,9 +1840,8 @@ fn Model.judge(edit self, team: Team, at: Int, verdict: Verdict) {
   ModelScene { path, drawing, stage, .. } = @scenes[at]
   (reply, needed, next) = match verdict {
     :approve => (approve(team.reviewer, path), "in_review", "approved")
-    :reject =>
-      (team.reviewer.post("{path}/reject", `{"reason":"wrong_kind"}`), "in_review", "rejected")
-    :decline => (team.custodian.post("{path}/decline", ""), "approved", "declined")
+    :reject => (reject(team.reviewer, path), "in_review", "rejected")
+    :decline => (decline(team.custodian, path), "approved", "declined")
     :practice | :test => (accept(team.custodian, path, verdict.name), "approved", verdict.name)
   }
 
@@ -1896,10 +1897,7 @@ fn Model.act(edit self, team: Team, action: Action) {
       @releases.push(@scenes)
       expect team.publish().int_at("number") == @releases.size
     }
-    :crash => {
-      kill()
-      start([])
-    }
+    :crash => crash_and_restart()
     :move_clock(is_back) => {
       move_clock(if is_back { -1h } else { 1h })
       _ = appoint(team.admin, "dee", "designer")  // so that the store sees the new time
