@@ -9,13 +9,14 @@ fn likeness_of(a: Layout, b: Layout) -> Int {
   Stencil.of(ours).likeness(theirs)
 }
 
-test "the ticket's scenes have the likeness that it gives, in both directions" {
+test "each variant of scene A has its known likeness, in both directions" {
   for (layout, expected) in variants_of_a() {
     expect likeness_of(scene_a, layout) == expected and likeness_of(layout, scene_a) == expected
   }
 }
 
-// A plain model of the ticket's words, which shares no code with plans, bitmaps or stencils.
+// A plain model of likeness as README.md defines it, which shares no code with plans, bitmaps or
+// stencils.
 type Cells = List<List<Bool>>
 
 fn model_plan(layout: Layout) -> Cells? {

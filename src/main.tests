@@ -23,12 +23,36 @@ fn crash_and_restart() {
   start([])
 }
 
-fn enter(path: Str, name: Str) -> TestClient {
-  as_user(name).with_login(anonymous().post(path, "name={name}&password={name}+password", :form))
+fn credentials(name: Str, password: Str) -> Text {
+  json.object().put("name", name).put("password", password).finish()
 }
 
-fn sign_up(name: Str) -> TestClient { enter("/join", name) }
-fn log_in(name: Str) -> TestClient { enter("/login", name) }
+fn try_sign_up(name: Str, password: Str) -> Reply {
+  anonymous().post("/join", credentials(name, password))
+}
+
+fn try_log_in(name: Str, password: Str) -> Reply {
+  anonymous().post("/login", credentials(name, password))
+}
+
+fn sign_up(name: Str) -> TestClient {
+  as_user(name).with_login(try_sign_up(name, "{name} password"))
+}
+
+fn log_in(name: Str) -> TestClient {
+  as_user(name).with_login(try_log_in(name, "{name} password"))
+}
+
+test "signing up and logging in take a form as well as JSON" with scenarios {
+  with_server(() => {
+    for path in ["/join", "/login"] {
+      reply = anonymous().post(path, "name=dee&password=dee+password", :form)
+      expect as_user("dee").with_login(reply).get("/scenes").text_at("error") == "no_role"
+    }
+
+    expect try_log_in("dee", "dee password").status() == 200
+  })
+}
 
 fn appoint(admin: TestClient, name: Str, role: Str) -> Reply {
   admin.put("/people/{name}/role", json.object().put("role", role).finish())
@@ -59,7 +83,7 @@ test "one admin can't give another a role" with scenarios {
 
 test "an email address is refused as a name, and leaves no account behind" with scenarios {
   with_server(() => {
-    reply = anonymous().post("/join", `{"name":"dee@example.com","password":"a long password"}`)
+    reply = try_sign_up("dee@example.com", "a long password")
     expect reply.status() == 400 and reply.text_at("error") == "bad_name"
     expect log_in("root").get("/people").int_at("people.size") == 1
   })
@@ -71,8 +95,7 @@ test "whoever can sign up, by whatever name, can be given a role and lose it" wi
     admin = log_in("root")
     for mark in "Q7éİ😀 !\"#$%&'()*+,-./:;<=>?@[\\]^_`\{|}~".chars {
       name = "{prefix}{mark}{suffix}"
-      login = json.object().put("name", name).put("password", "a long password").finish()
-      reply = anonymous().post("/join", login)
+      reply = try_sign_up(name, "a long password")
       if reply.status() != 200 {
         expect reply.text_at("error") == "bad_name" and mark is ' ' | '/' | '@'
         continue
@@ -120,11 +143,19 @@ fn Team.new() -> Team {
 const galley: Grid = [".TT..", ".....", "...C."]
 const walled: Grid = ["..#..", "..#.."]
 
+fn design_of(
+  layout: Layout,
+  kind: Kind = :kitchen,
+  deliberately_unreachable: Bool = false,
+) -> Design {
+  Design { title: "A room", kind, layout, deliberately_unreachable }
+}
+
 // A scene whose robot goes from the top left corner to the bottom right one.
 fn design(grid: Grid, kind: Kind = :kitchen, deliberately_unreachable: Bool = false) -> Design {
   goal = Cell { row: grid.size - 1, column: grid[0].size - 1 }
   layout = Layout { grid, start: Cell { row: 0, column: 0 }, goal, robot_width: 1 }
-  Design { title: "A room", kind, layout, deliberately_unreachable }
+  design_of(layout, kind, deliberately_unreachable)
 }
 
 fn submit(designer: TestClient, wanted: Design) -> Reply {
@@ -470,15 +501,6 @@ test "queues and collections list just their own scenes, to those who may see th
   })
 }
 
-fn design_of(layout: Layout) -> Design {
-  Design {
-    title: "A room",
-    kind: :kitchen,
-    layout,
-    deliberately_unreachable: layout == divided_a(),
-  }
-}
-
 // The path and the likeness of each scene on a page.
 fn likenesses(page: Reply) -> List<(Text, Int)> {
   paths = listed(page)
@@ -586,7 +608,7 @@ test "a likeness of 60 keeps a scene out of the other collection, and one of 50 
     a = team.accepted(design_of(scene_a), home)
     var similar = List<(Text, Int)>()
     for (layout, likeness) in variants_of_a() {
-      path = team.approved(design_of(layout))
+      path = team.approved(design_of(layout, deliberately_unreachable: layout == divided_a()))
       reply = accept(team.custodian, path, other)
       if likeness >= 60 {
         expect reply.status() == 409 and reply.text_at("error") == "too_similar"
@@ -1200,10 +1222,6 @@ test "whatever fails, a scene that's withdrawn as it's being judged stays withdr
   })
 }
 
-fn try_login(name: Str, password: Str) -> Reply {
-  anonymous().post("/login", json.object().put("name", name).put("password", password).finish())
-}
-
 fn change_password(person: TestClient, current: Str, wanted: Str) -> Reply {
   body = json.object().put("old_password", current).put("new_password", wanted).finish()
   person.post("/password", body)
@@ -1216,10 +1234,10 @@ test "a new password ends the old one and every earlier token, for good" with sc
     expect reply.status() == 200
     for _ in 0..2 {
       for earlier in [first, second] { expect earlier.get("/collections/test").status() == 401 }
-      expect try_login("cy", "cy password").status() == 401
+      expect try_log_in("cy", "cy password").status() == 401
       expect as_user("cy").with_login(reply).get("/collections/test").status() == 200
 
-      login = try_login("cy", "a new password")
+      login = try_log_in("cy", "a new password")
       expect login.body.replace(login.text_at("token"), reply.text_at("token")) == reply.body
       crash_and_restart()
     }
@@ -1242,7 +1260,7 @@ test "anyone who's signed in can change their password, and keeps their role and
       reply = change_password(person, "{person.name} password", "a new password")
       start([])  // ADMIN_PASSWORD still has the admin's old one.
       expect as_user(person.name).with_login(reply).get(list).body == shown.body
-      expect try_login(person.name, "{person.name} password").status() == 401
+      expect try_log_in(person.name, "{person.name} password").status() == 401
     }
 
     expect team.custodian.get("/collections/test").status() == 200
@@ -1258,15 +1276,14 @@ test "a wrong old password, or a new one that sign-up refuses, changes nothing" 
 
     unfit: List<Text> = ["", "short", "password", "xy".repeat(2_049), cy.name, " CY-the-Custodian "]
     for wanted in unfit {
-      login = json.object().put("name", cy.name).put("password", wanted).finish()
-      expect anonymous().post("/join", login).status() == 400
+      expect try_sign_up(cy.name, wanted).status() == 400
       expect change_password(cy, password, wanted).status() == 400
     }
 
     expect cy.post("/password", `{"new_password":"a new password"}`).status() == 400
     expect change_password(anonymous(), password, "a new password").status() == 401
     expect cy.get("/collections/test").status() == 200
-    expect try_login(cy.name, password).status() == 200
+    expect try_log_in(cy.name, password).status() == 200
     expect change_password(cy, password, "{cy.name}\u{0}").status() == 200
   })
 }
@@ -1303,11 +1320,11 @@ test "whatever fails, a thief who logs in as the password changes is left with n
     cy = hire(log_in("root"), "cy", "custodian")
     replies = simulate(() => tasks.map_index(3, i => {
       if i == 0 { return change_password(cy, "cy password", "a new password") }
-      try_login("cy", "cy password")
+      try_log_in("cy", "cy password")
     }))
 
-    is_changed = try_login("cy", "a new password").status() == 200
-    expect try_login("cy", "cy password").status() == if is_changed { 401 } else { 200 }
+    is_changed = try_log_in("cy", "a new password").status() == 200
+    expect try_log_in("cy", "cy password").status() == if is_changed { 401 } else { 200 }
     if replies[0].end is :status(200) { expect is_changed }
     if is_changed {
       stolen =
@@ -1326,7 +1343,7 @@ test "of two changes of a password at once, only one succeeds" with scenarios {
 
     expect replies.count(it => it.status() == 200) == 1
     for i, reply in replies {
-      expect try_login("cy", "new password {i}").status()
+      expect try_log_in("cy", "new password {i}").status()
         == if reply.status() == 200 { 200 } else { 401 }
     }
   })
@@ -1463,12 +1480,12 @@ test "a start adds no admin whose password is their name" with scenarios {
       since = checkpoint()
       start(["ADMIN_NAME=administrator2", "ADMIN_PASSWORD={password}"])
       expect root.get("/people").status() == 200
-      expect try_login("administrator2", password).status() == 401
+      expect try_log_in("administrator2", password).status() == 401
       expect since.was_logged("ADMIN_PASSWORD")
     }
 
     start(["ADMIN_NAME=administrator2", "ADMIN_PASSWORD=another long password"])
-    login = try_login("administrator2", "another long password")
+    login = try_log_in("administrator2", "another long password")
     expect as_user("administrator2").with_login(login).get("/people").status() == 200
     expect root.get("/people").status() == 403
   })
@@ -1495,7 +1512,7 @@ test "an admin whom an earlier build added with their name as the password stays
   scenarios.run(main, autostart: false, other_programs: add_admin_as_before, () => {
     expect run_command(variables.join(" "), program: "earlier").exit_code == 0
     start(variables)
-    login = try_login("administrator2", "administrator2")
+    login = try_log_in("administrator2", "administrator2")
     expect as_user("administrator2").with_login(login).get("/people").status() == 200
   })
 }
@@ -1510,10 +1527,6 @@ const spellings: List<List<Text>> = [
   ["fi", "FI", "\u{fb01}"],
 ]
 
-fn try_join(name: Str, password: Str) -> Reply {
-  anonymous().post("/join", json.object().put("name", name).put("password", password).finish())
-}
-
 // Sign-up is the judge, so this knows none of its rules. The name mustn't be in use.
 fn expect_same_verdicts(name: Str, password: Str) {
   with_server(() => {
@@ -1522,19 +1535,19 @@ fn expect_same_verdicts(name: Str, password: Str) {
     is_added = root.get("/people").status() == 403
 
     // A bad password is refused before a name that's taken.
-    is_fit = try_join(name, password).status() != 400
+    is_fit = try_sign_up(name, password).status() != 400
 
     // A start also counts the characters as they were typed, before they're normalized.
     expect is_added == (is_fit and password.char_count() >= 8)
 
     person = if is_fit {
       change_password(
-        as_user(name).with_login(try_login(name, password)),
+        as_user(name).with_login(try_log_in(name, password)),
         password,
         "a first password",
       )
     } else {
-      try_join(name, "a first password")
+      try_sign_up(name, "a first password")
     }
 
     changed = change_password(as_user(name).with_login(person), "a first password", password)
@@ -1569,7 +1582,7 @@ test "whatever fails as an admin is replaced, there's just one afterward" with s
   with_server(() => {
     root = log_in("root")
     simulate(() => start(["ADMIN_NAME=ada", "ADMIN_PASSWORD=ada password"]))
-    login = try_login("ada", "ada password")
+    login = try_log_in("ada", "ada password")
     is_added = login.status() == 200
     expect root.get("/people").status() == if is_added { 403 } else { 200 }
     if is_added {

@@ -1,7 +1,8 @@
-// Scene A from the ticket on look-alikes, and the ways that the tests disguise it.
+// The sample rooms that tests share, and the ways that they disguise them.
 import ./floor { Cell }
 import ./inspection { Layout }
 
+// Scene A has a table, a sofa, a chair and a bookcase.
 pub const scene_a = Layout {
   grid: ["TTT.....SS", "TTT.....SS", "..........", "....C.....", "B........."],
   start: Cell { row: 2, column: 0 },
