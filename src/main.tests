@@ -11,37 +11,55 @@ import server/scenarios {
 import server/two_worlds
 import ./floor { Cell, Grid }
 import ./inspection { Design, Layout }
-import ./rooms { divided_a, mirrored, quarter_turned, scene_a, scene_m, variants_of_a, without }
+import ./rooms {
+  design, design_of, divided_a, galley, mirrored, mirrored_galley, quarter_turned, rotated_galley,
+  scene_a, scene_m, study, variants_of_a, walled, without,
+}
+import ./scenarios/helpers/calls {
+  accept, appoint, approve, change_password, decline, dismiss, hire, is_wrong_stage, likenesses,
+  listed, listed_in_order, log_in, publish_once, reject, sign_up, submit, try_log_in, try_sign_up,
+  warning, with_key, withdraw,
+}
+import ./scenarios/helpers/team { Team }
 import ./scene { Flaw, Kind }
 
-fn with_server(scenario: fn()) {
+// Starts the server on fresh data, with root as its admin.
+pub fn with_server(scenario: fn()) {
   scenarios.run(main, settings: ["ADMIN_NAME=root", "ADMIN_PASSWORD=root password"], scenario)
 }
 
-fn crash_and_restart() {
+// The scenario starts the server itself. It can first run the program "earlier", which is below.
+pub fn with_stopped_server(variables: [Str], scenario: fn()) {
+  scenarios.run(
+    main,
+    autostart: false,
+    settings: variables,
+    other_programs: add_admin_as_before,
+    scenario,
+  )
+}
+
+// Earlier builds added an admin without replacing any, so their data can have several.
+fn add_admin_as_before(_program: Str) -> u8 {
+  {
+    with saved_state.Store = database.open() {
+      members.add_admin_from_env("ADMIN_NAME", "ADMIN_PASSWORD", database, role: admin_rank)
+      database.close()
+    }
+  } catch _ {
+    return 1
+  }
+
+  0
+}
+
+pub fn crash_and_restart() {
   kill()
   start([])
 }
 
-fn credentials(name: Str, password: Str) -> Text {
-  json.object().put("name", name).put("password", password).finish()
-}
-
-fn try_sign_up(name: Str, password: Str) -> Reply {
-  anonymous().post("/join", credentials(name, password))
-}
-
-fn try_log_in(name: Str, password: Str) -> Reply {
-  anonymous().post("/login", credentials(name, password))
-}
-
-fn sign_up(name: Str) -> TestClient {
-  as_user(name).with_login(try_sign_up(name, "{name} password"))
-}
-
-fn log_in(name: Str) -> TestClient {
-  as_user(name).with_login(try_log_in(name, "{name} password"))
-}
+// The store's time stands still until the clock has caught up with its latest change.
+pub fn freeze_time() { move_clock(-50s) }
 
 test "signing up and logging in take a form as well as JSON" with scenarios {
   with_server(() => {
@@ -52,16 +70,6 @@ test "signing up and logging in take a form as well as JSON" with scenarios {
 
     expect try_log_in("dee", "dee password").status() == 200
   })
-}
-
-fn appoint(admin: TestClient, name: Str, role: Str) -> Reply {
-  admin.put("/people/{name}/role", json.object().put("role", role).finish())
-}
-
-fn dismiss(admin: TestClient, name: Str) -> Reply { admin.delete("/people/{name}/role") }
-
-fn with_key(person: TestClient, key: Str) -> TestClient {
-  person.with_header("idempotency-key", key)
 }
 
 test "only the admin hands out roles, and can't take one" with scenarios {
@@ -110,12 +118,6 @@ test "whoever can sign up, by whatever name, can be given a role and lose it" wi
   })
 }
 
-fn hire(admin: TestClient, name: Str, role: Str) -> TestClient {
-  person = sign_up(name)
-  expect appoint(admin, name, role).status() == 200
-  person
-}
-
 test "logging out ends just that token, for good" with scenarios {
   with_server(() => {
     (first, second) = (hire(log_in("root"), "cy", "custodian"), log_in("cy"))
@@ -126,40 +128,6 @@ test "logging out ends just that token, for good" with scenarios {
     expect first.get("/collections/test").status() == 401
     expect second.get("/collections/test").status() == 200
   })
-}
-
-data Team { admin: TestClient, designer: TestClient, reviewer: TestClient, custodian: TestClient }
-
-fn Team.new() -> Team {
-  admin = log_in("root")
-  Team {
-    admin,
-    designer: hire(admin, "dee", "designer"),
-    reviewer: hire(admin, "rae", "reviewer"),
-    custodian: hire(admin, "cy", "custodian"),
-  }
-}
-
-const galley: Grid = [".TT..", ".....", "...C."]
-const walled: Grid = ["..#..", "..#.."]
-
-fn design_of(
-  layout: Layout,
-  kind: Kind = :kitchen,
-  deliberately_unreachable: Bool = false,
-) -> Design {
-  Design { title: "A room", kind, layout, deliberately_unreachable }
-}
-
-// A scene whose robot goes from the top left corner to the bottom right one.
-fn design(grid: Grid, kind: Kind = :kitchen, deliberately_unreachable: Bool = false) -> Design {
-  goal = Cell { row: grid.size - 1, column: grid[0].size - 1 }
-  layout = Layout { grid, start: Cell { row: 0, column: 0 }, goal, robot_width: 1 }
-  design_of(layout, kind, deliberately_unreachable)
-}
-
-fn submit(designer: TestClient, wanted: Design) -> Reply {
-  designer.post("/scenes", json.encode(wanted))
 }
 
 test "a scene with a reachable goal goes to review, and outlasts a crash" with scenarios {
@@ -246,19 +214,6 @@ test "only designers submit, and they don't see each other's submissions" with s
   })
 }
 
-// Returns the new scene's path.
-fn Team.submitted(self, wanted: Design) -> Text {
-  "/scenes/{submit(@designer, wanted).text_at("id")}"
-}
-
-fn approve(reviewer: TestClient, path: Str) -> Reply { reviewer.post("{path}/approve", "") }
-
-fn reject(reviewer: TestClient, path: Str, flaw: Flaw = :wrong_kind) -> Reply {
-  reviewer.post("{path}/reject", json.object().put("reason", flaw.name).finish())
-}
-
-fn decline(custodian: TestClient, path: Str) -> Reply { custodian.post("{path}/decline", "") }
-
 test "only a reviewer approves a scene, and only while it's in review" with scenarios {
   with_server(() => {
     team = Team()
@@ -308,26 +263,6 @@ test "a designer who becomes a reviewer can't review their own scene" with scena
     expect approve(team.designer, path).text_at("error") == "own_work"
   })
 }
-
-fn Team.approved(self, wanted: Design) -> Text {
-  path = @submitted(wanted)
-  expect approve(@reviewer, path).status() == 200
-  path
-}
-
-fn accept(custodian: TestClient, path: Str, collection: Str) -> Reply {
-  custodian.post("{path}/accept", json.object().put("collection", collection).finish())
-}
-
-fn Team.accepted(self, wanted: Design, collection: Str) -> Text {
-  path = @approved(wanted)
-  expect accept(@custodian, path, collection).text_at("collection") == collection
-  path
-}
-
-const rotated_galley: Grid = ["...", "..T", "..T", "C..", "..."]
-const mirrored_galley: Grid = ["..TT.", ".....", ".C..."]
-const study: Grid = ["..D", "..."]
 
 test "a copy of a room can only join the collection that the room is in" with scenarios {
   (home, other) = each(("practice", "test"), ("test", "practice"))
@@ -449,22 +384,6 @@ test "a copy of a test room is declined in the same words as any other scene" wi
   })
 }
 
-// The paths of the scenes on a page.
-fn listed(page: Reply) -> List<Text> {
-  List.filled_by(page.int_at("scenes.size"), i => "/scenes/{page.text_at("scenes.{i}.id")}")
-}
-
-// Reads a whole list in small pages, and returns its scenes' paths.
-fn listed_in_order(person: TestClient, list: Str, limit: Int = 2) -> List<Text> {
-  var page = person.get("{list}?limit={limit}"), paths = listed(page)
-  while page.contains(`"next"`) {
-    page = person.get("{list}?limit={limit}&from={page.text_at("next")}")
-    paths += listed(page)
-  }
-
-  paths
-}
-
 test "designers list their own scenes in pages, oldest first" with scenarios {
   with_server(() => {
     team = Team()
@@ -499,16 +418,6 @@ test "queues and collections list just their own scenes, to those who may see th
       expect person.get("/collections/test").status() == 403
     }
   })
-}
-
-// The path and the likeness of each scene on a page.
-fn likenesses(page: Reply) -> List<(Text, Int)> {
-  paths = listed(page)
-  List.filled_by(paths.size, i => (paths[i], page.int_at("scenes.{i}.likeness")))
-}
-
-fn Team.similar(self, path: Str) -> List<(Text, Int)> {
-  likenesses(@custodian.get("{path}/similar"))
 }
 
 test "a similar scene is listed as in any other list, with its likeness" with scenarios {
@@ -552,9 +461,6 @@ test "similar scenes of any status are listed in pages, oldest first" with scena
     expect accept(team.custodian, a, "test").status() == 200
   })
 }
-
-// The store's time stands still until the clock has caught up with its latest change.
-fn freeze_time() { move_clock(-50s) }
 
 test "similar scenes that were saved in one millisecond are still oldest first" with scenarios {
   with_server(() => {
@@ -665,8 +571,6 @@ test "a repeated acceptance gets its first reply, even while the first is under 
     expect is_wrong_stage(accept(team.custodian, path, "test"))
   })
 }
-
-fn Team.publish(self) -> Reply { @custodian.post("/releases", "") }
 
 test "a release has every scene accepted before it, reports what's missing, and never changes"
     with scenarios {
@@ -798,10 +702,6 @@ test "only a custodian publishes a release, or sees its test side" with scenario
   })
 }
 
-fn publish_once(custodian: TestClient, i: Int) -> Reply {
-  with_key(custodian, "key-{i}").post("/releases", "")
-}
-
 test "whatever fails, releases keep their numbers, with no gap and no repeat" with scenarios {
   with_server(() => {
     cy = hire(log_in("root"), "cy", "custodian")
@@ -872,16 +772,11 @@ test "a runaway designer is stopped at 200 scenes, and the others carry on" with
 
 test "a bad DAILY_SCENES is named, and stops the server before it opens its data" with scenarios {
   setting = "DAILY_SCENES={each("0", "many", "-1", "2.5")}"
-  scenarios.run(
-    main,
-    autostart: false,
-    settings: [setting, "ADMIN_NAME=root", "ADMIN_PASSWORD=root password"],
-    () => {
-      ended = run_command("")
-      expect ended.exit_code == 2 and ended.stderr.contains("DAILY_SCENES")
-      expect count_writes_containing("root") == 0
-    },
-  )
+  with_stopped_server([setting, "ADMIN_NAME=root", "ADMIN_PASSWORD=root password"], () => {
+    ended = run_command("")
+    expect ended.exit_code == 2 and ended.stderr.contains("DAILY_SCENES")
+    expect count_writes_containing("root") == 0
+  })
 }
 
 test "every saved scene counts toward the quota, through a restart or a change of role"
@@ -984,12 +879,6 @@ test "of ten scenes sent at once, only as many are saved as the quota allows" wi
     expect statuses.count(it => it == 201) == 1 and statuses.count(it => it == 429) == 9
     expect dan.get("/scenes").int_at("scenes.size") == 1
   })
-}
-
-fn withdraw(designer: TestClient, path: Str) -> Reply { designer.post("{path}/withdraw", "") }
-
-fn is_wrong_stage(reply: Reply) -> Bool {
-  reply.status() == 409 and reply.text_at("error") == "wrong_stage"
 }
 
 test "a scene that's withdrawn in review leaves the queue, and can't be reviewed" with scenarios {
@@ -1132,8 +1021,6 @@ test "a test scene seems to be withdrawn, but stays in its collection and in rel
   })
 }
 
-const warning = "withdrawn_by_designer"
-
 test "a custodian is told that a test scene's designer withdrew it, and nobody else is"
     with scenarios {
   with_server(() => {
@@ -1220,11 +1107,6 @@ test "whatever fails, a scene that's withdrawn as it's being judged stays withdr
     if replies[0].end is :status(200) { expect status == "accepted" }
     if replies[1].end is :status(200) { expect status == "withdrawn" }
   })
-}
-
-fn change_password(person: TestClient, current: Str, wanted: Str) -> Reply {
-  body = json.object().put("old_password", current).put("new_password", wanted).finish()
-  person.post("/password", body)
 }
 
 test "a new password ends the old one and every earlier token, for good" with scenarios {
@@ -1369,15 +1251,6 @@ test "a request that's sent slowly doesn't outlast a change of password" with sc
   })
 }
 
-// The searches below only try POST /password once they've seen a request for it. This changes the
-// password and changes it back, so that the first request still works when they repeat it.
-fn Team.after_password_request(self) -> Team {
-  password = "{@reviewer.name} password"
-  changed = change_password(@reviewer, password, "a new password")
-  reply = change_password(as_user(@reviewer.name).with_login(changed), "a new password", password)
-  Team { ..self, reviewer: as_user(@reviewer.name).with_login(reply) }
-}
-
 // The statuses that this person gets for listing people, giving sam a role and taking it away.
 fn try_admin_routes(person: TestClient) -> List<Int> {
   replies = [person.get("/people"), appoint(person, "sam", "custodian"), dismiss(person, "sam")]
@@ -1404,22 +1277,8 @@ test "a new admin replaces the first for good, and the roles that were given sta
   })
 }
 
-// Earlier builds added an admin without replacing any, so their data can have several.
-fn add_admin_as_before(_program: Str) -> u8 {
-  {
-    with saved_state.Store = database.open() {
-      members.add_admin_from_env("ADMIN_NAME", "ADMIN_PASSWORD", database, role: admin_rank)
-      database.close()
-    }
-  } catch _ {
-    return 1
-  }
-
-  0
-}
-
 fn with_two_admins(scenario: fn()) {
-  scenarios.run(main, autostart: false, other_programs: add_admin_as_before, () => {
+  with_stopped_server([], () => {
     for name in ["root", "ada"] {
       variables = "ADMIN_NAME={name} ADMIN_PASSWORD='{name} password'"
       expect run_command(variables, program: "earlier").exit_code == 0
@@ -1494,7 +1353,7 @@ test "a start adds no admin whose password is their name" with scenarios {
 test "with no admin, a password that sign-up refuses is named, and stops the server"
     with scenarios {
   (password, has_people) = (each("administrator2", "short", "password"), each(false, true))
-  scenarios.run(main, autostart: false, () => {
+  with_stopped_server([], () => {
     if has_people {
       start([])
       _ = sign_up("sam")
@@ -1509,7 +1368,7 @@ test "with no admin, a password that sign-up refuses is named, and stops the ser
 test "an admin whom an earlier build added with their name as the password stays one"
     with scenarios {
   variables: List<Text> = ["ADMIN_NAME=administrator2", "ADMIN_PASSWORD=administrator2"]
-  scenarios.run(main, autostart: false, other_programs: add_admin_as_before, () => {
+  with_stopped_server([], () => {
     expect run_command(variables.join(" "), program: "earlier").exit_code == 0
     start(variables)
     login = try_log_in("administrator2", "administrator2")

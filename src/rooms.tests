@@ -1,8 +1,30 @@
 // The sample rooms that tests share, and the ways that they disguise them.
-import ./floor { Cell }
-import ./inspection { Layout }
+import ./floor { Cell, Grid }
+import ./inspection { Design, Layout }
+import ./scene { Kind }
 
-// Scene A has a table, a sofa, a chair and a bookcase.
+pub const galley: Grid = [".TT..", ".....", "...C."]
+pub const rotated_galley: Grid = ["...", "..T", "..T", "C..", "..."]
+pub const mirrored_galley: Grid = ["..TT.", ".....", ".C..."]
+pub const study: Grid = ["..D", "..."]
+pub const walled: Grid = ["..#..", "..#.."]
+
+pub fn design_of(
+  layout: Layout,
+  kind: Kind = :kitchen,
+  deliberately_unreachable: Bool = false,
+) -> Design {
+  Design { title: "A room", kind, layout, deliberately_unreachable }
+}
+
+// A scene whose robot goes from the top left corner to the bottom right one.
+pub fn design(grid: Grid, kind: Kind = :kitchen, deliberately_unreachable: Bool = false) -> Design {
+  goal = Cell { row: grid.size - 1, column: grid[0].size - 1 }
+  layout = Layout { grid, start: Cell { row: 0, column: 0 }, goal, robot_width: 1 }
+  design_of(layout, kind, deliberately_unreachable)
+}
+
+// The tests of likeness start from this one, and call it scene A. C is its chair.
 pub const scene_a = Layout {
   grid: ["TTT.....SS", "TTT.....SS", "..........", "....C.....", "B........."],
   start: Cell { row: 2, column: 0 },
