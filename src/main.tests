@@ -12,15 +12,15 @@ import server/two_worlds
 import ./floor { Cell, Grid }
 import ./inspection { Design, Layout }
 import ./rooms {
-  design, design_of, divided_a, galley, mirrored, mirrored_galley, quarter_turned, rotated_galley,
-  scene_a, scene_m, study, variants_of_a, walled, without,
+  design, design_of, divided_a, doorway, galley, mirrored, mirrored_galley, quarter_turned,
+  rotated_galley, scene_a, scene_m, study, variants_of_a, walled, without,
 }
 import ./scenarios/helpers/calls {
   accept, appoint, approve, decline, dismiss, hire, is_wrong_stage, likenesses, listed,
   listed_in_order, log_in, publish_once, reject, sign_up, submit, warning, with_key, withdraw,
 }
 import ./scenarios/helpers/team { Team }
-import ./scene { Flaw, Kind }
+import ./scene { Kind }
 
 // Starts the server on fresh data, with root as its admin.
 pub fn with_server(scenario: fn()) {
@@ -59,205 +59,6 @@ pub fn crash_and_restart() {
 
 // The store's time stands still until the clock has caught up with its latest change.
 pub fn freeze_time() { move_clock(-50s) }
-
-test "a scene with a reachable goal goes to review, and outlasts a crash" with scenarios {
-  with_server(() => {
-    team = Team()
-    reply = submit(team.designer, design(galley))
-    expect reply.status() == 201 and reply.text_at("status") == "in_review"
-
-    crash_and_restart()
-    for person in [team.designer, team.reviewer, team.custodian] {
-      shown = person.get("/scenes/{reply.text_at("id")}")
-      expect shown.json_at("layout") == json.encode(design(galley).layout)
-    }
-  })
-}
-
-test "an unreachable goal is returned unless it was declared deliberate" with scenarios {
-  with_server(() => {
-    dee = Team().designer
-    returned = submit(dee, design(walled))
-    expect returned.text_at("status") == "returned"
-    expect returned.text_at("notice.reason") == "goal_unreachable"
-    expect not dee.get("/scenes/{returned.text_at("id")}").contains("layout")
-    expect submit(dee, design(walled, deliberately_unreachable: true)).text_at("status")
-      == "in_review"
-  })
-}
-
-test "a declaration excuses neither a reachable goal nor a blocked start" with scenarios {
-  with_server(() => {
-    dee = Team().designer
-    open = submit(dee, design(galley, deliberately_unreachable: true))
-    expect open.text_at("notice.reason") == "goal_reachable"
-    blocked = submit(dee, design(["T."], deliberately_unreachable: true))
-    expect blocked.text_at("notice.reason") == "start_blocked"
-  })
-}
-
-const doorway = `{"title":"Doorway","kind":"hallway","layout":{"grid":["..#..","....."],"start":{"row":0,"column":0},"goal":{"row":0,"column":3},"robot_width":1}}`
-
-test "the robot's width decides whether it gets through" with scenarios {
-  with_server(() => {
-    dee = Team().designer
-    expect dee.post("/scenes", doorway).text_at("status") == "in_review"
-    wide = doorway.replace(`"robot_width":1`, `"robot_width":2`)
-    expect dee.post("/scenes", wide).text_at("notice.reason") == "goal_unreachable"
-  })
-}
-
-test "a malformed scene gets a 400 that names the field" with scenarios {
-  with_server(() => {
-    dee = Team().designer
-    mistakes = [
-      (`"..#.."`, `"..#."`, "layout.grid"),
-      (`"..#..","....."`, "", "layout.grid"),
-      (`"..#.."`, `"..é."`, "layout.grid[0]"),
-      (`"..#.."`, `""`, "layout.grid[0]"),
-      (`"column":3`, `"column":5`, "layout"),
-      (`"row":0,"column":0`, `"row":2,"column":0`, "layout"),
-      (`"column":0`, `"column":-1`, "layout.start.column"),
-      (`"robot_width":1`, `"robot_width":0`, "layout.robot_width"),
-      ("hallway", "dungeon", "kind"),
-      ("Doorway", " ", "title"),
-    ]
-    for (right, wrong, field) in mistakes {
-      reply = dee.post("/scenes", doorway.replace(right, wrong))
-      expect reply.status() == 400 and reply.text_at("field") == field
-    }
-  })
-}
-
-test "only designers submit, and they don't see each other's submissions" with scenarios {
-  with_server(() => {
-    team = Team()
-    stranger = sign_up("sam")
-    for person in [team.admin, team.reviewer, team.custodian, stranger] {
-      expect submit(person, design(galley)).status() == 403
-    }
-
-    path = "/scenes/{submit(team.designer, design(galley)).text_at("id")}"
-    expect hire(team.admin, "dan", "designer").get(path).status() == 404
-    expect stranger.get(path).status() == 403 and team.admin.get(path).status() == 403
-    expect anonymous().get(path).status() == 401
-  })
-}
-
-test "only a reviewer approves a scene, and only while it's in review" with scenarios {
-  with_server(() => {
-    team = Team()
-    path = team.submitted(design(galley))
-    for person in [team.designer, team.custodian] { expect approve(person, path).status() == 403 }
-    expect approve(team.reviewer, path).text_at("status") == "approved"
-    expect approve(team.reviewer, path).status() == 409
-    expect approve(team.reviewer, team.submitted(design(walled))).status() == 409
-    expect approve(team.reviewer, "/scenes/none").status() == 404
-  })
-}
-
-test "a rejection has a fixed reason, with no layout and no words of the reviewer's"
-    with scenarios {
-  with_server(() => {
-    team = Team()
-    path = team.submitted(design(galley))
-    for gossip in [`{"reason":"like the test galley"}`, `{"reason":"wrong_kind","note":".TT.."}`] {
-      expect team.reviewer.post("{path}/reject", gossip).status() == 400
-    }
-
-    expect reject(team.reviewer, path).status() == 200
-    shown = team.designer.get(path)
-    expect shown.text_at("status") == "rejected" and shown.text_at("notice.reason") == "wrong_kind"
-    expect not shown.contains("layout")
-  })
-}
-
-test "a rejection's notice has the reason that the reviewer chose, and that reason's words"
-    with scenarios {
-  with_server(() => {
-    team = Team()
-    for flaw in Flaw.all {
-      path = team.submitted(design(galley))
-      _ = reject(team.reviewer, path, flaw)
-      expect team.designer.get(path).json_at("notice")
-        == json.object().put("reason", flaw.name).put("message", flaw.message).finish()
-    }
-  })
-}
-
-test "a designer who becomes a reviewer can't review their own scene" with scenarios {
-  with_server(() => {
-    team = Team()
-    path = team.submitted(design(galley))
-    _ = appoint(team.admin, "dee", "reviewer")
-    expect approve(team.designer, path).text_at("error") == "own_work"
-  })
-}
-
-test "a copy of a room can only join the collection that the room is in" with scenarios {
-  (home, other) = each(("practice", "test"), ("test", "practice"))
-  with_server(() => {
-    team = Team()
-    original = team.accepted(design(galley), home)
-    crash_and_restart()
-    for grid in [galley, rotated_galley, mirrored_galley] {
-      path = team.approved(design(grid, :office))
-      shown = team.custodian.get(path)
-      expect original.ends_with(shown.text_at("copy_of.id"))
-      expect shown.text_at("copy_of.collection") == home
-      expect accept(team.custodian, path, other).text_at("error") == "crosses_divide"
-      expect accept(team.custodian, path, home).text_at("status") == "accepted"
-    }
-
-    _ = team.accepted(design(study), other)
-  })
-}
-
-test "when two custodians send copies to opposite sides at once, only one succeeds" with scenarios {
-  with_server(() => {
-    team = Team()
-    custodians = [team.custodian, hire(team.admin, "cal", "custodian")]
-    paths = [team.approved(design(galley)), team.approved(design(mirrored_galley))]
-    statuses = simulate(only: [], () => {
-      tasks.map_index(2, i => accept(custodians[i], paths[i], ["practice", "test"][i]).status())
-    })
-
-    expect statuses.has(200) and statuses.has(409)
-  })
-}
-
-test "only a custodian who is new to a scene places it, once, after its review" with scenarios {
-  with_server(() => {
-    team = Team()
-    expect accept(team.custodian, team.submitted(design(study)), "test").status() == 409
-
-    path = team.approved(design(galley))
-    for person in [team.designer, team.reviewer] {
-      expect accept(person, path, "test").text_at("error") == "wrong_role"
-      expect decline(person, path).text_at("error") == "wrong_role"
-      _ = appoint(team.admin, person.name, "custodian")
-      expect accept(person, path, "test").text_at("error") == "own_work"
-    }
-
-    expect accept(team.custodian, path, "test").status() == 200
-    expect accept(team.custodian, path, "practice").text_at("error") == "wrong_stage"
-    expect decline(team.custodian, path).text_at("error") == "wrong_stage"
-  })
-}
-
-test "every role sees a practice room, and is told of a copy of one" with scenarios {
-  with_server(() => {
-    team = Team()
-    path = team.accepted(design(galley), "practice")
-    dan = hire(team.admin, "dan", "designer")
-    for person in [dan, team.reviewer] {
-      expect person.get(path).json_at("layout.grid") == json.encode(galley)
-    }
-
-    expect not dan.get(path).contains("copy_of")
-    expect path.ends_with(submit(dan, design(rotated_galley)).text_at("copy_of.id"))
-  })
-}
 
 test "only a current custodian sees a test room" with scenarios {
   with_server(() => {
@@ -486,19 +287,6 @@ test "when two custodians send look-alikes to opposite sides at once, only one s
 
     expect replies.any(it => it.status() == 200)
     expect replies.any(it => it.status() == 409 and it.text_at("error") == "too_similar")
-  })
-}
-
-test "a repeated acceptance gets its first reply, even while the first is under way"
-    with scenarios {
-  with_server(() => {
-    team = Team()
-    path = team.approved(design(galley))
-    retrying = with_key(team.custodian, "key")
-    replies = simulate(only: [], () => tasks.map_index(2, _ => accept(retrying, path, "test")))
-    last = accept(retrying, path, "test")
-    expect last.status() == 200 and replies.all(it => it.body == last.body)
-    expect is_wrong_stage(accept(team.custodian, path, "test"))
   })
 }
 

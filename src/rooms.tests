@@ -9,6 +9,9 @@ pub const mirrored_galley: Grid = ["..TT.", ".....", ".C..."]
 pub const study: Grid = ["..D", "..."]
 pub const walled: Grid = ["..#..", "..#.."]
 
+// This one is JSON, so that a test can spoil it.
+pub const doorway = `{"title":"Doorway","kind":"hallway","layout":{"grid":["..#..","....."],"start":{"row":0,"column":0},"goal":{"row":0,"column":3},"robot_width":1}}`
+
 pub fn design_of(
   layout: Layout,
   kind: Kind = :kitchen,
