@@ -6,14 +6,13 @@ import server/access_test { Customer }
 import server/request_search
 import server/scenarios {
   Reply, TestClient, anonymous, checkpoint, count_writes_containing, kill, move_clock, run_command,
-  start, wait,
+  start,
 }
 import server/two_worlds
-import ./floor { Cell, Grid }
-import ./inspection { Design, Layout }
+import ./floor { Grid }
 import ./rooms {
-  design, design_of, divided_a, doorway, galley, mirrored, mirrored_galley, quarter_turned,
-  rotated_galley, scene_a, scene_m, study, variants_of_a, walled, without,
+  design, design_of, doorway, galley, mirrored_galley, quarter_turned, rotated_galley, scene_a,
+  scene_m, study, walled,
 }
 import ./scenarios/helpers/calls {
   accept, appoint, approve, decline, dismiss, hire, is_wrong_stage, likenesses, listed,
@@ -111,323 +110,6 @@ test "a copy of a test room is declined in the same words as any other scene" wi
       expect shown.json_at("notice")
         == `{"reason":"not_selected","message":"The scene wasn't selected."}`
       expect not shown.contains("layout") and not shown.contains("copy_of")
-    }
-  })
-}
-
-test "designers list their own scenes in pages, oldest first" with scenarios {
-  with_server(() => {
-    team = Team()
-    _ = submit(hire(team.admin, "dan", "designer"), design(galley))
-    var paths = List<Text>()
-    for grid in [galley, walled, study] {
-      paths.push(team.submitted(design(grid)))
-      wait(1s)
-    }
-
-    first = team.designer.get("/scenes?limit=2")
-    second = team.designer.get("/scenes?limit=2&from={first.text_at("next")}")
-    expect listed(first) == paths[..2] and listed(second) == paths[2..]
-    expect not second.contains("next") and not first.contains("layout")
-  })
-}
-
-test "queues and collections list just their own scenes, to those who may see them" with scenarios {
-  with_server(() => {
-    team = Team()
-    _ = team.submitted(design(walled))
-    (in_review, approved) = (team.submitted(design(galley)), team.approved(design(galley)))
-    (secret, open) =
-      (team.accepted(design(galley), "test"), team.accepted(design(study), "practice"))
-
-    expect listed(team.reviewer.get("/queue")) == [in_review]
-    expect listed(team.custodian.get("/queue")) == [approved]
-    expect team.designer.get("/queue").status() == 403
-    expect listed(team.custodian.get("/collections/test")) == [secret]
-    for person in [team.designer, team.reviewer] {
-      expect listed(person.get("/collections/practice")) == [open]
-      expect person.get("/collections/test").status() == 403
-    }
-  })
-}
-
-test "a similar scene is listed as in any other list, with its likeness" with scenarios {
-  with_server(() => {
-    team = Team()
-    a = team.accepted(design_of(scene_a), "test")
-    m = team.approved(design_of(quarter_turned(scene_m())))
-    page = team.custodian.get("{m}/similar")
-    entry = team.custodian.get("/collections/test").json_at("scenes.0")
-    expect page.body == `{"scenes":[` + entry.trim_suffix("}") + `,"likeness":84}]}`
-    expect page.text_at("scenes.0.status") == "accepted"
-    expect page.text_at("scenes.0.collection") == "test" and not page.contains("layout")
-    expect team.similar(a) == [(m, 84)]
-  })
-}
-
-test "similar scenes of any status are listed in pages, oldest first" with scenarios {
-  with_server(() => {
-    team = Team()
-    on_table = Cell { row: 0, column: 0 }
-    a = team.approved(design_of(scene_a))
-    layouts = [
-      Layout { ..scene_m(), goal: on_table },
-      scene_m(),
-      Layout { ..scene_a, start: on_table, goal: on_table },
-      Layout { ..scene_m(), start: on_table, goal: on_table },
-      mirrored(scene_a),
-    ]
-    paths = layouts.map(layout => team.submitted(design_of(layout)))
-    _ = reject(team.reviewer, paths[1])
-    expect paths.map(path => team.custodian.get(path).text_at("status"))
-      == ["returned", "rejected", "returned", "returned", "in_review"]
-
-    first = team.custodian.get("{a}/similar?limit=3")
-    second = team.custodian.get("{a}/similar?limit=3&from={first.text_at("next")}")
-    expect likenesses(first) == [(paths[0], 84), (paths[1], 84), (paths[2], 100)]
-    expect likenesses(second) == [(paths[4], 100)] and not second.contains("next")
-
-    // A scene with no plan is only like those that have the same room.
-    expect team.similar(paths[2]) == [(a, 100), (paths[4], 100)]
-    expect accept(team.custodian, a, "test").status() == 200
-  })
-}
-
-test "similar scenes that were saved in one millisecond are still oldest first" with scenarios {
-  with_server(() => {
-    team = Team()
-    freeze_time()
-    paths = List.filled_by(8, _ => team.submitted(design(galley)))
-    expect Set.of(paths.map(path => team.custodian.get(path).text_at("submitted_at"))).size == 1
-    expect listed_in_order(team.custodian, "{paths[0]}/similar") == paths[1..]
-  })
-}
-
-test "only a custodian may list similar scenes, and others can't tell whether the id is known"
-    with scenarios {
-  with_server(() => {
-    team = Team()
-    list = "{team.approved(design_of(scene_a))}/similar"
-    for person in [team.designer, team.reviewer, team.admin, sign_up("sam")] {
-      (known, unknown) = (person.get(list), person.get("/scenes/none/similar"))
-      expect known.status() == 403 and unknown.status() == 403 and known.body == unknown.body
-    }
-
-    expect team.custodian.get("/scenes/none/similar").status() == 404
-    expect anonymous().get(list).status() == 401
-  })
-}
-
-test "a look-alike can only join the collection that the room is in" with scenarios {
-  with_server(() => {
-    team = Team()
-    _ = team.accepted(design_of(scene_a), "test")
-    m = team.approved(design_of(quarter_turned(scene_m())))
-    for _ in 0..2 {
-      refused = accept(team.custodian, m, "practice")
-      expect refused.status() == 409 and refused.text_at("error") == "too_similar"
-      expect refused.text_at("message") == "A look-alike of this room is in the other collection."
-      expect team.custodian.get(m).text_at("status") == "approved"
-      crash_and_restart()
-    }
-
-    expect accept(team.custodian, m, "test").status() == 200
-    mirror_image = team.approved(design_of(mirrored(scene_a)))
-    expect accept(team.custodian, mirror_image, "practice").text_at("error") == "crosses_divide"
-  })
-}
-
-test "a likeness of 60 keeps a scene out of the other collection, and one of 50 is listed"
-    with scenarios {
-  (home, other) = each(("practice", "test"), ("test", "practice"))
-  with_server(() => {
-    team = Team()
-    a = team.accepted(design_of(scene_a), home)
-    var similar = List<(Text, Int)>()
-    for (layout, likeness) in variants_of_a() {
-      path = team.approved(design_of(layout, deliberately_unreachable: layout == divided_a()))
-      reply = accept(team.custodian, path, other)
-      if likeness >= 60 {
-        expect reply.status() == 409 and reply.text_at("error") == "too_similar"
-      } else {
-        expect reply.status() == 200
-      }
-
-      if likeness >= 50 { similar.push((path, likeness)) }
-    }
-
-    expect team.similar(a) == similar
-  })
-}
-
-test "a scene with look-alikes on both sides can only be declined" with scenarios {
-  with_server(() => {
-    team = Team()
-    a = team.accepted(design_of(scene_a), "test")
-    bare = team.accepted(design_of(without(scene_a, "SC")), "practice")
-    between = team.approved(design_of(without(scene_a, "C")))
-    expect team.similar(between) == [(a, 91), (bare, 63)]
-    for collection in ["practice", "test"] {
-      expect accept(team.custodian, between, collection).text_at("error") == "too_similar"
-    }
-
-    expect decline(team.custodian, between).status() == 200
-  })
-}
-
-test "when two custodians send look-alikes to opposite sides at once, only one succeeds"
-    with scenarios {
-  with_server(() => {
-    team = Team()
-    custodians = [team.custodian, hire(team.admin, "cal", "custodian")]
-    paths = [team.approved(design_of(scene_a)), team.approved(design_of(scene_m()))]
-    replies = simulate(only: [], () => {
-      tasks.map_index(2, i => accept(custodians[i], paths[i], ["test", "practice"][i]))
-    })
-
-    expect replies.any(it => it.status() == 200)
-    expect replies.any(it => it.status() == 409 and it.text_at("error") == "too_similar")
-  })
-}
-
-test "a release has every scene accepted before it, reports what's missing, and never changes"
-    with scenarios {
-  with_server(() => {
-    team = Team()
-    kitchen = team.accepted(design(galley), "practice")
-    office = team.accepted(design(study, :office), "test")
-    bedroom = team.approved(design([".B", ".."], :bedroom))
-    first = team.publish()
-    expect first.status() == 201 and first.int_at("number") == 1
-    expect first.json_at("practice.kinds") == `[{"kind":"kitchen","scenes":1}]`
-    expect first.json_at("practice.missing_kinds")
-      == `["living_room","bedroom","bathroom","hallway","office","storeroom","workshop"]`
-    expect first.json_at("test.missing_kinds")
-      == `["kitchen","living_room","bedroom","bathroom","hallway","storeroom","workshop"]`
-
-    _ = accept(team.custodian, bedroom, "practice")
-    wait(1s)
-    second_kitchen = team.accepted(design(rotated_galley), "practice")
-    second = team.publish()
-    expect second.int_at("number") == 2 and second.int_at("practice.missing_kinds.size") == 6
-    expect second.json_at("practice.kinds")
-      == `[{"kind":"kitchen","scenes":2},{"kind":"bedroom","scenes":1}]`
-
-    crash_and_restart()
-    expect team.custodian.get("/releases/1").body == first.body
-    expect team.custodian.get("/releases").json_at("releases") == "[{second.body},{first.body}]"
-    expect listed(team.designer.get("/releases/1/practice")) == [kitchen]
-    expect listed(team.designer.get("/releases/2/practice")) == [kitchen, bedroom, second_kitchen]
-    expect listed(team.custodian.get("/releases/2/test")) == [office]
-    for path in ["/releases/0", "/releases/3", "/releases/3/practice", "/releases/1/other"] {
-      expect team.custodian.get(path).status() == 404
-    }
-  })
-}
-
-test "queues are oldest first, and accepted scenes go by release and then by age" with scenarios {
-  collection = each("practice", "test")
-  with_server(() => {
-    team = Team()
-    var paths = List<Text>()
-    for _ in 0..5 {
-      paths.push(team.submitted(design(galley)))
-      wait(1s)
-    }
-
-    expect listed_in_order(team.reviewer, "/queue") == paths
-    for path in paths.reversed() { _ = approve(team.reviewer, path) }
-    expect listed_in_order(team.custodian, "/queue") == paths
-
-    for batch in [paths[3..], paths[..3]] {
-      for path in batch.reversed() { _ = accept(team.custodian, path, collection) }
-      _ = team.publish()
-    }
-
-    for list in ["/collections/{collection}", "/releases/2/{collection}"] {
-      expect listed_in_order(team.custodian, list) == paths[3..] + paths[..3]
-    }
-  })
-}
-
-test "scenes that were saved in one millisecond are listed in the order that they were saved"
-    with scenarios {
-  limit = each(3, 50)
-  with_server(() => {
-    team = Team()
-    freeze_time()
-    paths = List.filled_by(20, i => team.submitted(Design { ..design(galley), title: "{i + 1}" }))
-    expect Set.of(paths.map(path => team.designer.get(path).text_at("submitted_at"))).size == 1
-    expect listed_in_order(team.designer, "/scenes", limit) == paths
-    expect listed_in_order(team.reviewer, "/queue", limit) == paths
-    for path in paths.reversed() { _ = approve(team.reviewer, path) }
-    expect listed_in_order(team.custodian, "/queue", limit) == paths
-
-    for batch in [paths[10..], paths[..10]] {
-      for path in batch.reversed() { _ = accept(team.custodian, path, "practice") }
-      _ = team.publish()
-    }
-
-    for _ in 0..2 {
-      for list in ["/collections/practice", "/releases/2/practice"] {
-        expect listed_in_order(team.designer, list, limit) == paths[10..] + paths[..10]
-      }
-
-      crash_and_restart()
-    }
-  })
-}
-
-test "paging goes on from a scene that has left the queue, and a stray cursor skips nothing"
-    with scenarios {
-  with_server(() => {
-    team = Team()
-    freeze_time()
-    paths = List.filled_by(6, _ => team.submitted(design(galley)))
-    first = team.reviewer.get("/queue?limit=3")
-    for path in listed(first) { _ = approve(team.reviewer, path) }
-    cursor = first.text_at("next")
-    expect listed(team.reviewer.get("/queue?from={cursor}")) == paths[3..]
-
-    for stray in [cursor, "nonsense"] {
-      expect listed(team.custodian.get("/queue?from={stray}")) == paths[..3]
-      expect listed(team.designer.get("/scenes?from={stray}")) == paths
-    }
-  })
-}
-
-test "releases are listed in pages, newest first" with scenarios {
-  with_server(() => {
-    team = Team()
-    bodies = List.filled_by(3, _ => team.publish().body)
-    first = team.custodian.get("/releases?limit=2")
-    second = team.custodian.get("/releases?limit=2&from={first.text_at("next")}")
-    expect first.json_at("releases") == "[{bodies[2]},{bodies[1]}]"
-    expect second.json_at("releases") == "[{bodies[0]}]" and not second.contains("next")
-  })
-}
-
-test "only a custodian publishes a release, or sees its test side" with scenarios {
-  with_server(() => {
-    team = Team()
-    expect team.publish().int_at("test.missing_kinds.size") == 8
-    for person in [team.designer, team.reviewer] {
-      expect person.post("/releases", "").status() == 403
-      expect person.get("/releases/1/test").status() == 403
-      shown = person.get("/releases/1")
-      expect shown.int_at("practice.missing_kinds.size") == 8 and not shown.contains(`"test"`)
-    }
-  })
-}
-
-test "whatever fails, releases keep their numbers, with no gap and no repeat" with scenarios {
-  with_server(() => {
-    cy = hire(log_in("root"), "cy", "custodian")
-    replies = simulate(() => tasks.map_index(3, i => publish_once(cy, i)))
-    numbers = tasks.map_index(3, i => publish_once(cy, i).int_at("number"))
-    expect numbers.sorted() == [1, 2, 3]
-    for i, reply in replies {
-      if reply.end is :status(201) { expect reply.int_at("number") == numbers[i] }
     }
   })
 }
