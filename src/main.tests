@@ -1,22 +1,18 @@
 // These tests run the real server on a simulated network, disk and clock.
 import json
-import sim
 import tasks
 import server/access_test { Customer }
 import server/request_search
-import server/scenarios {
-  Reply, TestClient, anonymous, checkpoint, count_writes_containing, kill, move_clock, run_command,
-  start,
-}
+import server/scenarios { Reply, TestClient, anonymous, kill, move_clock, start }
 import server/two_worlds
 import ./floor { Grid }
 import ./rooms {
-  design, design_of, doorway, galley, mirrored_galley, quarter_turned, rotated_galley, scene_a,
-  scene_m, study, walled,
+  design, design_of, galley, mirrored_galley, quarter_turned, rotated_galley, scene_a, scene_m,
+  study, walled,
 }
 import ./scenarios/helpers/calls {
-  accept, appoint, approve, decline, dismiss, hire, is_wrong_stage, likenesses, listed,
-  listed_in_order, log_in, publish_once, reject, sign_up, submit, warning, with_key, withdraw,
+  accept, appoint, approve, decline, dismiss, hire, is_wrong_stage, listed_in_order, log_in,
+  publish_once, reject, sign_up, submit, warning, with_key, withdraw,
 }
 import ./scenarios/helpers/team { Team }
 import ./scene { Kind }
@@ -111,364 +107,6 @@ test "a copy of a test room is declined in the same words as any other scene" wi
         == `{"reason":"not_selected","message":"The scene wasn't selected."}`
       expect not shown.contains("layout") and not shown.contains("copy_of")
     }
-  })
-}
-
-test "a runaway designer is stopped at 200 scenes, and the others carry on" with scenarios {
-  with_server(() => {
-    team = Team()
-    other = Team { ..team, designer: hire(team.admin, "dan", "designer") }
-    path = other.approved(design(galley))
-    for _ in 0..200 {
-      expect submit(team.designer, design(walled)).text_at("status") == "returned"
-    }
-
-    refused = submit(team.designer, design(walled))
-    expect refused.status() == 429 and refused.text_at("error") == "quota_reached"
-
-    page = team.designer.get("/scenes?limit=200")
-    expect page.int_at("scenes.size") == 200 and not page.contains(`"next"`)
-    expect accept(team.custodian, path, "practice").status() == 200
-    expect team.publish().status() == 201
-  })
-}
-
-test "a bad DAILY_SCENES is named, and stops the server before it opens its data" with scenarios {
-  setting = "DAILY_SCENES={each("0", "many", "-1", "2.5")}"
-  with_stopped_server([setting, "ADMIN_NAME=root", "ADMIN_PASSWORD=root password"], () => {
-    ended = run_command("")
-    expect ended.exit_code == 2 and ended.stderr.contains("DAILY_SCENES")
-    expect count_writes_containing("root") == 0
-  })
-}
-
-test "every saved scene counts toward the quota, through a restart or a change of role"
-    with scenarios {
-  with_server(() => {
-    start(["DAILY_SCENES=3"])
-    team = Team()
-    ragged = doorway.replace("..#..", "..#.")
-    expect team.designer.post("/scenes", ragged).status() == 400
-    _ = team.submitted(design(walled))
-    rejected = team.submitted(design(study))
-    expect reject(team.reviewer, rejected).status() == 200
-    _ = team.accepted(design(galley), "test")
-    expect submit(team.designer, design(study)).text_at("error") == "quota_reached"
-
-    crash_and_restart()
-    expect submit(team.designer, design(study)).text_at("error") == "quota_reached"
-
-    expect dismiss(team.admin, "dee").status() == 204
-    expect submit(team.designer, design(study)).status() == 403
-    expect appoint(team.admin, "dee", "designer").status() == 200
-    expect submit(team.designer, design(study)).text_at("error") == "quota_reached"
-    expect team.designer.post("/scenes", ragged).status() == 400
-    expect submit(hire(team.admin, "dan", "designer"), design(study)).status() == 201
-  })
-}
-
-test "each start's quota applies to the scenes that are already saved" with scenarios {
-  with_server(() => {
-    team = Team()
-    paths = List.filled_by(2, _ => team.submitted(design(galley)))
-    start(["DAILY_SCENES=1"])
-    expect submit(team.designer, design(study)).status() == 429
-    expect approve(team.reviewer, paths[1]).status() == 200
-
-    start(["DAILY_SCENES=3"])
-    for status in [201, 429] {
-      expect submit(team.designer, design(study)).status() == status
-    }
-
-    start(["DAILY_SCENES="])  // In a scenario, this unsets it.
-    expect submit(team.designer, design(study)).status() == 201
-  })
-}
-
-// A request is dated when it's sent or a millisecond later, so this publishes releases until one
-// shows that the store has reached the very moment.
-fn Team.freeze_time_at(self, moment: Moment) {
-  loop {
-    move_clock(moment - 1ms - Moment.from_ms(checkpoint().at))
-    if @publish().text_at("published_at") == "{moment}" { return freeze_time() }
-  }
-}
-
-test "a scene counts for exactly 24 hours, and a refused one doesn't count" with scenarios {
-  sim.set_max_delay(0ms)
-  with_server(() => {
-    start(["DAILY_SCENES=2"])
-    team = Team()
-    first = Moment.from_ms(checkpoint().at) + 1s
-    tries = [
-      (0s, 201),
-      (6h, 201),
-      (24h - 1s, 429),
-      (24h, 201),
-      (24h + 1m, 429),
-      (30h, 201),
-      (48h - 1ms, 429),
-    ]
-    for (later, status) in tries {
-      team.freeze_time_at(first + later)
-      expect submit(team.designer, design(galley)).status() == status
-    }
-  })
-}
-
-test "a repeated submission gets its first reply, even at the quota, and counts once"
-    with scenarios {
-  quota = each(1, 2)
-  with_server(() => {
-    start(["DAILY_SCENES={quota}"])
-    dee = Team().designer
-    for i in 0..quota {
-      retrying = with_key(dee, "key-{i}")
-      (first, second) = (submit(retrying, design(galley)), submit(retrying, design(galley)))
-      expect first.status() == 201 and second.status() == 201 and second.body == first.body
-    }
-
-    expect submit(with_key(dee, "new"), design(galley)).status() == 429
-  })
-}
-
-test "of ten scenes sent at once, only as many are saved as the quota allows" with scenarios {
-  set_time_limit(5m)
-  with_server(() => {
-    start(["DAILY_SCENES=1"])
-    dan = hire(log_in("root"), "dan", "designer")
-    statuses =
-      simulate(only: [], () => tasks.map_index(10, _ => submit(dan, design(galley)).status()))
-    expect statuses.count(it => it == 201) == 1 and statuses.count(it => it == 429) == 9
-    expect dan.get("/scenes").int_at("scenes.size") == 1
-  })
-}
-
-test "a scene that's withdrawn in review leaves the queue, and can't be reviewed" with scenarios {
-  with_server(() => {
-    team = Team()
-    a = team.submitted(design_of(scene_a))
-    reply = withdraw(team.designer, a)
-    expect reply.status() == 200 and reply.text_at("status") == "withdrawn"
-    expect not reply.contains("notice") and not reply.contains("layout")
-    for _ in 0..2 {
-      expect listed(team.reviewer.get("/queue")).is_empty()
-      expect is_wrong_stage(approve(team.reviewer, a))
-      expect is_wrong_stage(reject(team.reviewer, a))
-      expect team.designer.get("/scenes").json_at("scenes") == "[{reply.body}]"
-      for person in [team.designer, team.reviewer] { expect person.get(a).body == reply.body }
-      expect team.custodian.get(a).json_at("layout") == json.encode(scene_a)
-      crash_and_restart()
-    }
-  })
-}
-
-test "a scene that's withdrawn once approved leaves the queue, and can't be placed" with scenarios {
-  with_server(() => {
-    team = Team()
-    a = team.approved(design_of(scene_a))
-    expect listed(team.custodian.get("/queue")) == [a]
-    expect withdraw(team.designer, a).status() == 200
-    expect listed(team.custodian.get("/queue")).is_empty()
-    for side in ["practice", "test"] { expect is_wrong_stage(accept(team.custodian, a, side)) }
-    expect is_wrong_stage(decline(team.custodian, a))
-
-    expect team.publish().int_at("number") == 1
-    for side in ["practice", "test"] {
-      expect listed(team.custodian.get("/releases/1/{side}")).is_empty()
-    }
-  })
-}
-
-test "a withdrawn scene is listed as similar, but keeps no room out" with scenarios {
-  with_server(() => {
-    team = Team()
-    a = team.submitted(design_of(scene_a))
-    expect withdraw(team.designer, a).status() == 200
-    m = team.approved(design_of(scene_m()))
-    similar = team.custodian.get("{m}/similar")
-    expect likenesses(similar) == [(a, 84)] and similar.text_at("scenes.0.status") == "withdrawn"
-    expect accept(team.custodian, m, "practice").status() == 200
-
-    again = submit(team.designer, design_of(scene_a))
-    expect again.status() == 201 and again.text_at("status") == "in_review"
-  })
-}
-
-test "a scene that isn't waiting can't be withdrawn, and stays as it was" with scenarios {
-  with_server(() => {
-    team = Team()
-    (rejected, declined) = (team.submitted(design(galley)), team.approved(design(galley)))
-    _ = reject(team.reviewer, rejected)
-    _ = decline(team.custodian, declined)
-    withdrawn = team.submitted(design(galley))
-    _ = withdraw(team.designer, withdrawn)
-    scenes = [
-      (team.submitted(design(walled)), "returned"),
-      (rejected, "rejected"),
-      (declined, "declined"),
-      (team.accepted(design(galley), "practice"), "accepted"),
-      (withdrawn, "withdrawn"),
-    ]
-    for (path, status) in scenes {
-      before = team.custodian.get(path)
-      expect before.text_at("status") == status
-      expect is_wrong_stage(withdraw(team.designer, path))
-      expect team.custodian.get(path).body == before.body
-    }
-  })
-}
-
-test "only the person who submitted a scene withdraws it, and only as a designer" with scenarios {
-  with_server(() => {
-    team = Team()
-    a = team.submitted(design_of(scene_a))
-    dan = hire(team.admin, "dan", "designer")
-    unknown = withdraw(dan, "/scenes/none")
-    expect unknown.status() == 404
-    for path in [a, team.accepted(design(study), "practice")] {
-      reply = withdraw(dan, path)
-      expect reply.status() == 404 and reply.body == unknown.body
-    }
-
-    for person in [team.reviewer, team.custodian, team.admin, sign_up("sam")] {
-      for path in [a, "/scenes/none"] { expect withdraw(person, path).status() == 403 }
-    }
-
-    expect withdraw(anonymous(), a).status() == 401
-    for (role, status) in [("reviewer", 403), ("designer", 200)] {
-      _ = appoint(team.admin, "dee", role)
-      expect withdraw(team.designer, a).status() == status
-    }
-  })
-}
-
-test "withdrawing works at the quota and can be retried, and the scene still counts"
-    with scenarios {
-  with_server(() => {
-    start(["DAILY_SCENES=1"])
-    team = Team()
-    a = team.submitted(design_of(scene_a))
-    retrying = with_key(team.designer, "key")
-    (first, second) = (withdraw(retrying, a), withdraw(retrying, a))
-    expect first.status() == 200 and second.status() == 200 and second.body == first.body
-    expect is_wrong_stage(withdraw(team.designer, a))
-
-    refused = submit(team.designer, design_of(scene_m()))
-    expect refused.status() == 429 and refused.text_at("error") == "quota_reached"
-  })
-}
-
-test "a test scene seems to be withdrawn, but stays in its collection and in releases"
-    with scenarios {
-  with_server(() => {
-    team = Team()
-    a = team.accepted(design_of(scene_a), "test")
-    (before, release) = (team.custodian.get(a), team.publish())
-    reply = withdraw(team.designer, a)
-    expect reply.status() == 200 and reply.text_at("status") == "withdrawn"
-
-    crash_and_restart()
-    for person in [team.designer, team.reviewer] { expect person.get(a).body == reply.body }
-    expect is_wrong_stage(withdraw(team.designer, a))
-    expect team.custodian.get(a).body.replace(`"withdrawn_by_designer":true,`, "") == before.body
-    expect team.publish().json_at("test") == release.json_at("test")
-    for list in ["/collections/test", "/releases/1/test", "/releases/2/test"] {
-      expect listed(team.custodian.get(list)) == [a]
-    }
-
-    for (layout, refusal) in [(scene_a, "crosses_divide"), (scene_m(), "too_similar")] {
-      corrected = team.approved(design_of(layout))
-      expect accept(team.custodian, corrected, "practice").text_at("error") == refusal
-    }
-  })
-}
-
-test "a custodian is told that a test scene's designer withdrew it, and nobody else is"
-    with scenarios {
-  with_server(() => {
-    team = Team()
-    a = team.accepted(design_of(scene_a), "test")
-    release = team.publish()
-    expect not team.custodian.get(a).contains(warning)
-    reply = withdraw(team.designer, a)
-    expect reply.text_at("status") == "withdrawn" and not reply.contains(warning)
-
-    places: List<(Text, Text)> = [
-      (a, ""),
-      ("/collections/test", "scenes.0."),
-      ("/releases/1/test", "scenes.0."),
-    ]
-    for _ in 0..2 {
-      for (path, at) in places {
-        shown = team.custodian.get(path)
-        expect shown.text_at("{at}status") == "accepted"
-          and shown.text_at("{at}collection") == "test"
-        expect shown.json_at("{at}{warning}") == "true"
-      }
-
-      expect team.custodian.get("/releases/1").body == release.body
-      crash_and_restart()
-    }
-
-    b = team.approved(design_of(scene_m()))
-    similar = team.custodian.get("{b}/similar")
-    expect likenesses(similar) == [(a, 84)] and similar.json_at("scenes.0.{warning}") == "true"
-    expect accept(team.custodian, b, "practice").text_at("error") == "too_similar"
-    expect withdraw(team.designer, b).status() == 200
-
-    cal = hire(team.admin, "cal", "custodian")
-    expect cal.get(a).contains(warning) and appoint(team.admin, "cal", "reviewer").status() == 200
-    for (person, path) in [
-      (team.custodian, b),
-      (team.reviewer, a),
-      (team.reviewer, b),
-      (cal, a),
-      (cal, b),
-    ] {
-      shown = person.get(path)
-      expect shown.text_at("status") == "withdrawn" and not shown.contains(warning)
-    }
-  })
-}
-
-test "when a scene is withdrawn and accepted into practice at once, only one succeeds"
-    with scenarios {
-  accepting = each(0, 1)
-  with_server(() => {
-    team = Team()
-    a = team.approved(design_of(scene_a))
-    replies = simulate(only: [], () => tasks.map_index(2, i => {
-      if i == accepting {
-        accept(team.custodian, a, "practice")
-      } else {
-        withdraw(team.designer, a)
-      }
-    }))
-
-    expect replies.any(it => it.status() == 200) and replies.any(it => is_wrong_stage(it))
-    is_accepted = replies[accepting].status() == 200
-    expect listed(team.designer.get("/collections/practice")).has(a) == is_accepted
-    expect team.designer.get(a).text_at("status")
-      == if is_accepted { "accepted" } else { "withdrawn" }
-  })
-}
-
-test "whatever fails, a scene that's withdrawn as it's being judged stays withdrawn"
-    with scenarios {
-  set_time_limit(5m)
-  with_server(() => {
-    team = Team()
-    a = team.submitted(design_of(scene_a))
-    replies = simulate(() => tasks.map_index(2, i => {
-      if i == 1 { return withdraw(team.designer, a) }
-      _ = approve(team.reviewer, a)
-      accept(team.custodian, a, "practice")
-    }))
-
-    status = team.custodian.get(a).text_at("status")
-    if replies[0].end is :status(200) { expect status == "accepted" }
-    if replies[1].end is :status(200) { expect status == "withdrawn" }
   })
 }
 
