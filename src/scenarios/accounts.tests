@@ -1,5 +1,5 @@
 // Signing up, and logging in and out.
-import server/scenarios { anonymous, as_user }
+import server/scenarios { TestClient, anonymous, as_user, wait }
 import /src/main { crash_and_restart, with_server }
 import ./helpers/calls { hire, log_in, try_log_in, try_sign_up }
 
@@ -31,5 +31,16 @@ test "logging out ends just that token, for good" with scenarios {
     crash_and_restart()
     expect first.get("/collections/test").status() == 401
     expect second.get("/collections/test").status() == 200
+  })
+}
+
+test "a person has at most 20 tokens, and the least recently used ones end" with scenarios {
+  with_server(() => {
+    var sessions: List<TestClient> = [hire(log_in("root"), "dee", "designer")]
+    for _ in 0..24 { sessions.push(log_in("dee")) }
+    wait(3s)
+    for i, session in sessions {
+      expect session.get("/scenes").status() == if i < 5 { 401 } else { 200 }
+    }
   })
 }

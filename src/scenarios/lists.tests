@@ -2,7 +2,7 @@
 import server/scenarios { wait }
 import /src/inspection { Design }
 import /src/main { crash_and_restart, freeze_time, with_server }
-import /src/rooms { design, galley, study, walled }
+import /src/rooms { design, design_of, galley, scene_a, study, walled }
 import ./helpers/calls { accept, approve, hire, listed, listed_in_order, submit }
 import ./helpers/team { Team }
 
@@ -110,5 +110,45 @@ test "paging goes on from a scene that has left the queue, and a stray cursor sk
       expect listed(team.custodian.get("/queue?from={stray}")) == paths[..3]
       expect listed(team.designer.get("/scenes?from={stray}")) == paths
     }
+  })
+}
+
+test "one designer's cursor gets another their first page" with scenarios {
+  with_server(() => {
+    team = Team()
+    other = Team { ..team, designer: hire(team.admin, "dan", "designer") }
+    paths = List.filled_by(4, i => {
+      [team, other][i % 2].submitted(Design { ..design_of(scene_a), title: "{i + 1}" })
+    })
+
+    cursor = other.designer.get("/scenes?limit=1").text_at("next")
+    expect listed(other.designer.get("/scenes?from={cursor}")) == [paths[3]]
+    expect listed(team.designer.get("/scenes?from={cursor}")) == [paths[0], paths[2]]
+  })
+}
+
+test "a page has 50 scenes, unless it's asked for 1 to 200" with scenarios {
+  with_server(() => {
+    dee = Team().designer
+    for _ in 0..51 { _ = submit(dee, design_of(scene_a)) }
+    (usual, largest) = (dee.get("/scenes"), dee.get("/scenes?limit=200"))
+    expect usual.int_at("scenes.size") == 50 and usual.contains(`"next"`)
+    expect largest.int_at("scenes.size") == 51 and not largest.contains(`"next"`)
+    for limit in [0, 201] { expect dee.get("/scenes?limit={limit}").status() == 400 }
+  })
+}
+
+test "a release takes its collection's cursor, even one that's past its last scene" with scenarios {
+  with_server(() => {
+    team = Team()
+    var paths = List<Text>()
+    for _ in 0..2 {
+      for _ in 0..2 { paths.push(team.accepted(design(galley), "practice")) }
+      _ = team.publish()
+    }
+
+    cursor = team.designer.get("/collections/practice?limit=3").text_at("next")
+    expect listed(team.designer.get("/releases/2/practice?from={cursor}")) == paths[3..]
+    expect listed(team.designer.get("/releases/1/practice?from={cursor}")).is_empty()
   })
 }

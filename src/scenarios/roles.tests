@@ -1,8 +1,10 @@
 // Giving people roles, and taking them away.
 import server/scenarios { as_user }
 import /src/main { with_server }
-import /src/rooms { design, galley }
-import ./helpers/calls { appoint, dismiss, hire, log_in, publish_once, sign_up, try_sign_up }
+import /src/rooms { design, design_of, galley, scene_a }
+import ./helpers/calls {
+  appoint, dismiss, hire, log_in, publish_once, sign_up, submit, try_sign_up, with_key,
+}
 import ./helpers/team { Team }
 
 test "only the admin hands out roles, and can't take one" with scenarios {
@@ -71,5 +73,18 @@ test "a custodian who is given another role can't get a test report by repeating
     expect appoint(team.admin, "cy", role).status() == 200
     repeated = publish_once(team.custodian, 0)
     expect repeated.text_at("error") == "already_done" and not repeated.contains("missing_kinds")
+  })
+}
+
+test "a request can't be repeated once its caller is given even the same role again"
+    with scenarios {
+  with_server(() => {
+    team = Team()
+    retrying = with_key(team.designer, "k")
+    expect submit(retrying, design_of(scene_a)).status() == 201
+    expect appoint(team.admin, "dee", "designer").status() == 200
+    repeated = submit(retrying, design_of(scene_a))
+    expect repeated.status() == 409 and repeated.text_at("error") == "already_done"
+    expect team.designer.get("/scenes").int_at("scenes.size") == 1
   })
 }

@@ -1,8 +1,9 @@
 // Submitting a scene, and the checks that it gets at once.
 import json
 import server/scenarios { anonymous }
+import /src/inspection { Layout }
 import /src/main { crash_and_restart, with_server }
-import /src/rooms { design, doorway, galley, walled }
+import /src/rooms { design, design_of, doorway, galley, scene_a, walled }
 import ./helpers/calls { hire, sign_up, submit }
 import ./helpers/team { Team }
 
@@ -85,5 +86,21 @@ test "only designers submit, and they don't see each other's submissions" with s
     expect hire(team.admin, "dan", "designer").get(path).status() == 404
     expect stranger.get(path).status() == 403 and team.admin.get(path).status() == 403
     expect anonymous().get(path).status() == 401
+  })
+}
+
+test "a title may have 200 characters, and a robot may be 256 cells wide" with scenarios {
+  with_server(() => {
+    dee = Team().designer
+    for (length, status) in [(200, 201), (201, 400)] {
+      titled = json.encode(design_of(scene_a)).replace("A room", "\u{e9}".repeat(length))
+      expect dee.post("/scenes", titled).status() == status
+    }
+
+    widest = design_of(Layout { ..scene_a, robot_width: 256 })
+    reply = submit(dee, widest)
+    expect reply.status() == 201 and reply.text_at("status") == "returned"
+    expect reply.text_at("notice.reason") == "start_blocked"
+    expect dee.post("/scenes", json.encode(widest).replace("256", "257")).status() == 400
   })
 }

@@ -237,3 +237,22 @@ test "whatever fails, a scene that's withdrawn as it's being judged stays withdr
     if replies[1].end is :status(200) { expect status == "withdrawn" }
   })
 }
+
+test "neither a repeated acceptance nor a copy_of says that a test scene was withdrawn"
+    with scenarios {
+  with_server(() => {
+    team = Team()
+    a = team.approved(design_of(scene_a))
+    retrying = with_key(team.custodian, "k")
+    first = accept(retrying, a, "test")
+    expect withdraw(team.designer, a).status() == 200
+    repeated = accept(retrying, a, "test")
+    expect repeated.status() == 200 and repeated.body == first.body
+    expect not repeated.contains(warning) and team.custodian.get(a).json_at(warning) == "true"
+
+    again = team.custodian.get(team.submitted(design_of(scene_a)))
+    expect again.json_at("copy_of")
+      == json.object().put("id", first.text_at("id")).put("collection", "test").finish()
+    expect not again.contains(warning)
+  })
+}
