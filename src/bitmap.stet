@@ -5,9 +5,10 @@ import ./copies { Turn }
 import ./floor { max_side }
 
 pub const max_scale = 4
+const max_extent = max_scale * max_side
 
 pub type Scale = Int where 1 <= it <= max_scale
-pub type Extent = Int where 0 <= it <= max_scale * max_side
+pub type Extent = Int where 0 <= it <= max_extent
 
 // A strip holds 64 columns, with a word for each row and its leftmost cell in the lowest bit.
 pub type Bitmap { pub readonly height: Extent, pub readonly width: Extent, strips: List<List<u64>> }
@@ -179,7 +180,7 @@ inline fn Window.word(self, row: Int) -> u64 {
 // Counts the cells that are set in both windows, and in just one, in their first columns.
 simd fn compare(a: Window, b: Window, columns: BitCount) -> (Int, Int) {
   require a.next.size == a.first.size, b.first.size == a.first.size, b.next.size == a.first.size
-  require a.first.size <= max_scale * max_side
+  require a.first.size <= max_extent
   claim result.0 == window_count(a, b, 2, a.first.size, columns)
   claim result.1 == window_count(a, b, 1, a.first.size, columns)
 

@@ -1,5 +1,5 @@
-// The proof that accepted scenes on opposite sides of the divide are never copies of each other.
-// None of this runs. Its facts about the tables are part of `State.is_valid`.
+// The proof that no copy or look-alike crosses the divide. None of this runs. Its facts about
+// copies are part of `State.is_valid`, and `State.rules` requires the one about look-alikes.
 part of state
 
 import ./copies { fingerprint, is_copy }
@@ -52,4 +52,39 @@ pub proof fn copies_are_on_one_side(state: State, room: Floor, other: Floor, ste
   claim not (state.has_room(:test, room) and state.has_room(:practice, other))
 
   copies.copy_is_recognized(room, other, steps)
+}
+
+// A look-alike of the scene has been accepted into the collection that isn't this one.
+spec fn State.has_look_alike_across(self, id: Str, collection: Collection) -> Bool {
+  any other_id, other in @scenes.contents() {
+    other.stage is :accepted(side, _) and side != collection and @likeness(id, other_id) >= 60
+  }
+}
+
+// No scene that the change accepts has a look-alike in the other collection. This isn't part of
+// `is_valid`, because look-alikes from an earlier build may be on opposite sides.
+spec fn State.keeps_look_alikes_apart(self, before: State) -> Bool {
+  every id, scene in @scenes.contents() {
+    if scene.stage is :accepted(collection, _) {
+      before.scenes.row(id)?.stage == scene.stage or not @has_look_alike_across(id, collection)
+    }
+  }
+}
+
+spec fn State.divides(self, practice_id: Text, test_id: Text) -> Bool {
+  @scenes.row(practice_id)?.stage is some(:accepted(:practice, _))
+    and @scenes.row(test_id)?.stage is some(:accepted(:test, _))
+}
+
+// That rule lets no change put two look-alikes on opposite sides, by accepting either or both.
+pub proof fn no_change_divides_look_alikes(
+  before: State,
+  after: State,
+  practice_id: Text,
+  test_id: Text,
+) {
+  require after.keeps_look_alikes_apart(before), after.likeness(practice_id, test_id) >= 60
+  claim if after.divides(practice_id, test_id) { before.divides(practice_id, test_id) }
+
+  scenes_are_alike_both_ways(after, practice_id, test_id)
 }

@@ -8,12 +8,14 @@ import ./plan { Plan }
 const least_listed = 50
 const least_look_alike = 60
 
-// The likeness of one saved scene to another.
+// The likeness of one saved scene to another. `State.rules` needs this to have a value for any
+// text, and `Table.row` has none for one that's too long to be a key, so it reads `contents`.
 spec fn State.likeness(self, id: Str, other_id: Str) -> Int {
-  (some(scene), some(other)) = (@scenes.row(id), @scenes.row(other_id)) else return 0
+  (scenes, layouts) = (@scenes.contents(), @layouts.contents())
+  (some(scene), some(other)) = (scenes.get(id), scenes.get(other_id)) else return 0
   if scene.fingerprint == other.fingerprint { return 100 }
-  ours = @layouts.row(id)?.plan() else return 0
-  theirs = @layouts.row(other_id)?.plan() else return 0
+  ours = layouts.get(id)?.plan() else return 0
+  theirs = layouts.get(other_id)?.plan() else return 0
   likeness.between(ours, theirs)
 }
 
@@ -24,27 +26,6 @@ pub proof fn scenes_are_alike_both_ways(state: State, id: Text, other_id: Text) 
       and state.layouts.row(other_id)?.plan() is some(theirs) {
     likeness.is_same_both_ways(ours, theirs)
   }
-}
-
-// A look-alike of the scene has been accepted into the collection that isn't this one.
-spec fn State.has_look_alike_across(self, id: Str, collection: Collection) -> Bool {
-  any other_id: Text {
-    @scenes.row(other_id) is some(other)
-      and other.stage is :accepted(side, _)
-      and side != collection
-      and @likeness(id, other_id) >= 60
-  }
-}
-
-// No scene that the change accepts has a look-alike in the other collection. This is only proved,
-// since it would take too long to check in a change. It isn't part of `is_valid`, because
-// look-alikes from an earlier build may be on opposite sides.
-fn State.keeps_look_alikes_apart(self, before: State) -> Bool {
-  @scenes.all_changes(before.scenes, (id, was, now) => {
-    scene = at_new_stage(was, now) else return true
-    collection = scene.stage.collection() else return true
-    @suspects(Screening(id, collection), scene).is_empty()
-  })
 }
 
 fn State.plan(self, id: Str) -> Plan? {

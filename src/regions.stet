@@ -3,6 +3,10 @@ part of bitmap
 
 import ./floor { Cell }
 
+// A flood's queue is proved to stay within this, so it can't outgrow memory. `State.rules` needs
+// that, since it can only speak of a plan if the code that finds one is known to return.
+const max_cells = max_extent * max_extent
+
 // Keeps just the set cells that are seeds, or are joined to one by steps up, down, left or right
 // over set cells.
 pub fn Bitmap.joined_to(self, seeds: [Cell]) -> Bitmap {
@@ -12,18 +16,17 @@ pub fn Bitmap.joined_to(self, seeds: [Cell]) -> Bitmap {
 
   var flood = Flood { reached: List.filled(@strips.size, List.filled(@height, u64(0))) }
   for seed in seeds {
+    invariant flood.grown.size + flood.cells_left() <= max_cells
+
     flood.enter(self, seed.column / 64, seed.row, u64(1) << (seed.column % 64))
   }
 
   while flood.grown.pop_front() is some((strip, row)) {
     invariant flood.fits(self)
+    invariant flood.grown.size + flood.cells_left() <= max_cells
     decreases (flood.cells_left(), flood.grown.size)
 
-    word = flood.reached[strip][row]
-    flood.enter(self, strip, row - 1, word)
-    flood.enter(self, strip, row + 1, word)
-    flood.enter(self, strip - 1, row, word <<% 63)
-    flood.enter(self, strip + 1, row, word >> 63)
+    flood.spread(self, strip, row)
   }
 
   Bitmap { height: @height, width: @width, strips: flood.reached }
@@ -45,21 +48,38 @@ spec fn Flood.fits(self, bitmap: Bitmap) -> Bool {
 
 spec fn Flood.cells_left(self) -> Int {
   claim result >= 0
+  claim if every words in @reached { words.size <= max_extent } {
+    result <= 64 * max_extent * @reached.size
+  }
 
   @reached.sum(words => clear_bits(words))
 }
 
 spec fn clear_bits(words: [u64]) -> Int {
-  claim result >= 0
+  claim 0 <= result <= 64 * words.size
 
   words.sum(word => 64 - word.count_ones())
+}
+
+// Steps from the cells that one word has reached onto the four words around it.
+inline fn Flood.spread(edit self, bitmap: Bitmap, strip: Int, row: Int) {
+  proved require @fits(bitmap)
+  require @grown.size <= max_cells
+
+  word = @reached[strip][row]
+  @enter(bitmap, strip, row - 1, word)
+  @enter(bitmap, strip, row + 1, word)
+  @enter(bitmap, strip - 1, row, word <<% 63)
+  @enter(bitmap, strip + 1, row, word >> 63)
 }
 
 // Steps onto these cells of one word, if they're set in the bitmap.
 inline fn Flood.enter(edit self, bitmap: Bitmap, strip: Int, row: Int, cells: u64) {
   proved require @fits(bitmap)
+  require @grown.size <= max_cells + 3  // so that one guard in `spread` covers its four steps
   claim @fits(bitmap)
   claim identical(self, old self) or @cells_left() < (old self).cells_left()
+  claim @grown.size <= old @grown.size + 1
 
   if not (0 <= strip < bitmap.strips.size and 0 <= row < bitmap.height) { return }
   word = bitmap.strips[strip][row]

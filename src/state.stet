@@ -115,7 +115,7 @@ pub State is saved_state.Stored {
     proved require kept_releases
 
     if not tx.skips_proof {
-      proved require if after.keeps_look_alikes_apart(before) returns kept_apart { kept_apart }
+      proved require after.keeps_look_alikes_apart(before)
       proved require after.withdraws_only_own(before, tx.user_id)
       proved require after.keeps_withdrawn(before)
       proved require after.has_same_releases(before)

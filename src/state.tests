@@ -214,13 +214,13 @@ test "a room and its copies are on one side of the divide" {
   expect broken_rule(before, "cy", state => state.rooms.remove("galley")) == rule
 }
 
-// `State.rules` has this proved, and never runs it.
-fn keeps_apart(before: State, make_edit: fn(edit State)) -> Bool {
+fn edited(before: State, make_edit: fn(edit State)) -> State {
   var after = copy before
   make_edit(edit after)
-  after.keeps_look_alikes_apart(before)
+  after
 }
 
+// `State.rules` has this rule proved, and never runs it.
 test "no scene is accepted across from a look-alike" {
   var before = holding(approved)
   before.layouts.put("s", samples.scene_a)
@@ -231,17 +231,17 @@ test "no scene is accepted across from a look-alike" {
   for stage in stages {
     before.scenes.put("m", Scene { ..approved, fingerprint: "moved", stage })
     expect rule_against(before, "cy", joining) is none
-    expect keeps_apart(before, state => state.scenes.put("s", joining))
-      == (stage is not :accepted(:test, _))
+    after = edited(before, state => state.scenes.put("s", joining))
+    claim after.keeps_look_alikes_apart(before) == (stage is not :accepted(:test, _))
   }
 
   before.scenes.put("m", Scene { ..approved, fingerprint: "moved" })
-  both_at_once = keeps_apart(before, state => {
+  both_at_once = edited(before, state => {
     state.scenes.put("s", joining)
     state.scenes.put("m", Scene { ..placed_by("cy", :accepted(:test, 1)), fingerprint: "moved" })
   })
 
-  expect not both_at_once
+  claim not both_at_once.keeps_look_alikes_apart(before)
 }
 
 const release = Release {
@@ -299,7 +299,8 @@ test "a test scene can seem withdrawn after its release, and across from an olde
   before.layouts.put("m", samples.scene_m())
   before.rooms.put("galley", KnownRoom { collection: :test, first_scene: "s" })
   expect rule_against(before, "dee", seemingly_withdrawn) is none
-  expect keeps_apart(before, state => state.scenes.put("s", seemingly_withdrawn))
+  after = edited(before, state => state.scenes.put("s", seemingly_withdrawn))
+  claim after.keeps_look_alikes_apart(before)
 }
 
 test "a test scene that seems withdrawn is shown as a withdrawn one, except to a custodian" {

@@ -11,6 +11,8 @@ spec fn Way.is_within(self, scale: Int) -> Bool {
 }
 
 spec fn Way.score(self, ours: Plan, theirs: Plan) -> Int {
+  claim result >= 0  // Without a claim here, the prover can't use `between` in `State.rules`.
+
   corner_score(ours.turned(@turn).enlarged(@our_scale), theirs.enlarged(@their_scale), @corner)
 }
 
