@@ -125,7 +125,7 @@ pub fn State.accept(edit self, tx: Tx, screening: Screening) -> SceneView {
   Screening { id, collection, .. } = screening
   viewer = @viewer(tx.user_id)
   var scene = @scene_to_accept(viewer, id, collection)
-  if not @suspects(screening, scene).is_empty() {
+  if @find_look_alike(screening, scene) is :look_alike(_, _) {
     fail error.conflict(
       "A look-alike of this room is in the other collection.",
       code: "too_similar",

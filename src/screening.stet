@@ -2,21 +2,19 @@
 // seconds, and every other write waits for a change.
 part of state
 
+// Comparing stops at the first look-alike, so it says nothing of the scenes that come after that.
+type Finding = no_look_alike | look_alike(id: Text, uncompared: Set<Text>)
+
 // What was found of a scene that's to join a collection, in the State as it was at one moment. A
 // later State only has to compare it with the scenes that this doesn't clear.
-pub type Screening {
-  id: Text,
-  collection: Collection,
-  seen: Frozen<State>,
-  suspects: Set<Text>,  // The first look-alike, and the scenes after it, which weren't compared.
-}
-  claim @seen.has_only_suspects(@id, @collection, @suspects)
+pub type Screening { id: Text, collection: Collection, seen: Frozen<State>, finding: Finding }
+  claim @seen.hides_no_look_alike(@id, @collection, @finding)
 
 // It has seen nothing yet.
 pub fn Screening.new(id: Str, collection: Collection) -> Screening {
   claim result.id == id and result.collection == collection
 
-  Screening { id, collection, seen: Frozen.of(State {}), suspects: Set() }
+  Screening { id, collection, seen: Frozen.of(State {}), finding: :no_look_alike }
 }
 
 // Fails as `State.accept` would, unless that's for a look-alike.
@@ -27,7 +25,7 @@ pub fn Screening.brought_up_to(self, state: Frozen<State>, person: Str) -> Scree
   claim if succeeds { result.id == @id and result.collection == @collection }
 
   scene = state.scene_to_accept(state.viewer(person), @id, @collection)
-  Screening { ..self, seen: state, suspects: Set.of(state.suspects(self, scene)) }
+  Screening { ..self, seen: state, finding: state.find_look_alike(self, scene) }
 }
 
 // How many scenes have joined the other collection since.
@@ -39,30 +37,26 @@ fn State.collection_size(self, collection: Collection) -> Size {
   @scenes.all_by(it => it.collection).under(collection.name).count()
 }
 
-// The scene has no look-alike in the other collection, unless it's among these.
-spec fn State.has_only_suspects(
-  self,
-  id: Str,
-  collection: Collection,
-  suspects: Set<Text>,
-) -> Bool {
+// Each of the scene's look-alikes in the other collection was either found or not compared.
+spec fn State.hides_no_look_alike(self, id: Str, collection: Collection, finding: Finding) -> Bool {
   every other_id: Text {
-    if @scenes.row(other_id)?.stage.collection() == collection.other() {
-      suspects.has(other_id) or @likeness(id, other_id) < 60
+    if @scenes.row(other_id)?.stage.collection() == collection.other()
+        and @likeness(id, other_id) >= 60 {
+      finding is :look_alike(found, uncompared) and (other_id == found or uncompared.has(other_id))
     }
   }
 }
 
 // Compares the screened scene with those in the other collection that haven't been cleared,
-// released or not. Returns the first look-alike and those after it.
-fn State.suspects(self, screening: Screening, scene: Scene) -> List<Text> {
+// released or not.
+fn State.find_look_alike(self, screening: Screening, scene: Scene) -> Finding {
   claim if @scenes.row(screening.id) == scene {
-    result.is_empty() != @has_look_alike_across(screening.id, screening.collection)
-      and @has_only_suspects(screening.id, screening.collection, Set.of(result))
+    (result is :look_alike(_, _)) == @has_look_alike_across(screening.id, screening.collection)
+      and @hides_no_look_alike(screening.id, screening.collection, result)
   }
 
   uncleared = @uncleared(screening)
-  if uncleared.is_empty() { return [] }
+  if uncleared.is_empty() { return :no_look_alike }
   subject = @subject(screening.id, scene)
   for done, (other_id, other) in uncleared {
     invariant if @scenes.row(screening.id) == scene {
@@ -70,11 +64,11 @@ fn State.suspects(self, screening: Screening, scene: Scene) -> List<Text> {
     }
 
     if @compare(subject, other_id, other) >= least_look_alike {
-      return uncleared[done..].map(it => it.0)
+      return :look_alike(other_id, uncompared: Set.of(uncleared[done + 1..].map(it => it.0)))
     }
   }
 
-  []
+  :no_look_alike
 }
 
 fn State.uncleared(self, screening: Screening) -> List<(Text, Scene)> {
@@ -88,28 +82,34 @@ fn State.uncleared(self, screening: Screening) -> List<(Text, Scene)> {
     }
   }
 
-  Screening { id, collection, seen, suspects } = screening
-  across = @accepted(collection.other())
-  if not @has_same_room(seen, id) { return across }
-  across.filter(((other_id, _)) => {
-    suspects.has(other_id)
-      or seen.scenes.read(other_id, it => it.stage.collection() == collection.other()) != true
-      or not @has_same_room(seen, other_id)
-  })
+  across = @accepted(screening.collection.other())
+  if not @has_unchanged_room(screening.seen, screening.id) { return across }
+  across.filter(
+    ((id, _)) => not (screening.found_unlike(id) and @has_unchanged_room(screening.seen, id))
+  )
+}
+
+// Whether this scene was compared with the screened one, and wasn't a look-alike.
+fn Screening.found_unlike(self, id: Str) -> Bool {
+  if @finding is :look_alike(found, uncompared) and (id == found or uncompared.has(id)) {
+    return false
+  }
+
+  @seen.scenes.read(id, it => it.stage.collection() == @collection.other()) == true
 }
 
 // A scene's room never changes, but a proof doesn't know that one State came from the other. This
 // takes about a hundredth as long as comparing a large scene.
-fn State.has_same_room(self, other: State, id: Str) -> Bool {
+fn State.has_unchanged_room(self, earlier: State, id: Str) -> Bool {
   claim if result {
-    @scenes.row(id)?.fingerprint == other.scenes.row(id)?.fingerprint
-      and identical(@layouts.row(id), other.layouts.row(id))
+    @scenes.row(id)?.fingerprint == earlier.scenes.row(id)?.fingerprint
+      and identical(@layouts.row(id), earlier.layouts.row(id))
   }
 
   is_same_print = @scenes.read(
     id,
-    ours => other.scenes.read(id, it => it.fingerprint == ours.fingerprint) == true,
+    ours => earlier.scenes.read(id, it => it.fingerprint == ours.fingerprint) == true,
   )
   is_same_print == true
-    and @layouts.read(id, ours => other.layouts.read(id, it => it == ours) == true) == true
+    and @layouts.read(id, ours => earlier.layouts.read(id, it => it == ours) == true) == true
 }
