@@ -177,20 +177,3 @@ pub proof fn test_room_is_only_shown_in_review(
     copies.copy_is_recognized(secret, Floor.of(saved.grid), steps)
   }
 }
-
-// Never called, only proved: putting a scene in the test collection makes no difference to what a
-// designer or a reviewer is shown of any scene, be it that one, a copy of it or another.
-pub fn keeps_secret(
-  edit state: State,
-  tx: Tx,
-  screening: Screening,
-  viewer: Viewer,
-  asked_id: Str,
-) -> Bool fails nothing {
-  claim result
-
-  if viewer.role is :custodian or screening.collection is :practice { return true }
-  before = state.show_scene(viewer, asked_id)
-  _ = state.accept(tx, screening) catch _ {}
-  state.show_scene(viewer, asked_id) == before
-}

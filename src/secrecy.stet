@@ -145,20 +145,26 @@ pub fn reviewing_keeps_secrets(
   agree(edit one, edit other, tx, state => state.review(tx, id, flaw))
 }
 
-pub fn placing_keeps_secrets(
+pub fn accepting_keeps_secrets(
+  edit one: State,
+  edit other: State,
+  tx: Tx,
+  screening: Screening,
+) -> ProofOnly<Bool> fails nothing {
+  claim result
+
+  agree(edit one, edit other, tx, state => state.accept(tx, screening))
+}
+
+pub fn declining_keeps_secrets(
   edit one: State,
   edit other: State,
   tx: Tx,
   id: Str,
-  screening: Screening?,
 ) -> ProofOnly<Bool> fails nothing {
   claim result
 
-  agree(edit one, edit other, tx, state => if screening is some(done) {
-    state.accept(tx, done)
-  } else {
-    state.decline(tx, id)
-  })
+  agree(edit one, edit other, tx, state => state.decline(tx, id))
 }
 
 pub fn screening_keeps_secrets(
