@@ -1,8 +1,8 @@
 // A rectangle of cells that are each set or clear, packed so that 64 are compared at once.
 part overlaps, regions
 
-import ./copies { Turn }
 import ./floor { max_side }
+import ./turn { Turn }
 
 pub const max_scale = 4
 const max_extent = max_scale * max_side
@@ -75,6 +75,7 @@ pub spec fn Bitmap.is_turn_of(self, original: Bitmap, turn: Turn) -> Bool {
     }
 }
 
+// This checks `Turn.source`, so it mustn't call it.
 spec fn Bitmap.has_once_turned(self, turn: Turn, row: Int, column: Int) -> Bool {
   (r, c) = if turn.swaps_axes { (column, row) } else { (row, column) }
   @has(
@@ -88,13 +89,10 @@ pub fn Bitmap.turned(self, turn: Turn) -> Bitmap {
   claim terminates
   claim result.is_turn_of(self, turn)
 
-  (height, width) = if turn.swaps_axes { (@width, @height) } else { (@height, @width) }
+  (height, width) = turn.size_after(@height, @width)
   Bitmap(height, width, (row, column) => {
-    (r, c) = if turn.swaps_axes { (column, row) } else { (row, column) }
-    @is_set(
-      if turn.flips_rows { @height - 1 - r } else { r },
-      if turn.flips_columns { @width - 1 - c } else { c },
-    )
+    (r, c) = turn.source(@height, @width, row, column)
+    @is_set(r, c)
   })
 }
 

@@ -1,5 +1,5 @@
 import random
-import ./copies { all_turns }
+import ./turn { all_turns }
 
 fn drawn(rows: [Str]) -> Bitmap {
   Bitmap(rows.size, rows[0].size, (row, column) => rows[row][column] == 'x')

@@ -2,6 +2,7 @@
 import codec
 import sha256
 import ./floor { Floor, max_side }
+import ./turn { Turn, all_turns }
 
 // Returns a text that a floor shares with all of its copies, however thick their outer walls are.
 pub fn fingerprint(floor: Floor) -> Text {
@@ -80,28 +81,11 @@ proof fn mirrored_copy_is_recognized(original: Floor, other: Floor) {
   }
 }
 
-// One of the eight ways to rotate or mirror a grid: flip it, and then swap its axes.
-pub data Turn { flips_rows: Bool, flips_columns: Bool, swaps_axes: Bool }
-
-pub const all_turns: List<Turn> = List.filled_by(8, i => Turn {
-  flips_rows: i % 2 == 1,
-  flips_columns: i % 4 >= 2,
-  swaps_axes: i >= 4,
-})
-
 fn turned(floor: Floor, turn: Turn) -> Floor {
-  (height, width) = if turn.swaps_axes {
-    (floor.width, floor.height)
-  } else {
-    (floor.height, floor.width)
-  }
-
+  (height, width) = turn.size_after(floor.height, floor.width)
   Floor(height, width, (row, column) => {
-    (r, c) = if turn.swaps_axes { (column, row) } else { (row, column) }
-    floor.is_free(
-      if turn.flips_rows { floor.height - 1 - r } else { r },
-      if turn.flips_columns { floor.width - 1 - c } else { c },
-    )
+    (r, c) = turn.source(floor.height, floor.width, row, column)
+    floor.is_free(r, c)
   })
 }
 
@@ -135,12 +119,6 @@ fn bounds(floor: Floor) -> Bounds? {
     right: try floor.free.filter_map(cells => cells.find_last_where(is_free => is_free)).max(),
   }
 }
-
-spec fn Turn.after_quarter_turn(self) -> Turn {
-  Turn { flips_rows: not @flips_columns, flips_columns: @flips_rows, swaps_axes: not @swaps_axes }
-}
-
-spec fn Turn.after_mirror(self) -> Turn { Turn { ..self, flips_columns: not @flips_columns } }
 
 proof fn same_cells(a: Floor, b: Floor) {
   require a.height == b.height and a.width == b.width

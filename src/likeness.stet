@@ -2,8 +2,8 @@
 part symmetry, ways
 
 import ./bitmap { Bitmap, Corner, Scale, Tally, max_scale, tally }
-import ./copies { Turn, all_turns }
 import ./plan { Plan }
+import ./turn { Turn, all_turns }
 
 pub type Likeness = Int where 0 <= it <= 100
 
