@@ -25,7 +25,7 @@ spec fn State.may_list(self, role: Role, listing: Listing) -> Bool {
   }
 }
 
-// Which scenes a list has. The walks below find them without this.
+// Which scenes a list has. `State.walk` finds them without this.
 fn Listing.has(self, viewer: Viewer, scene: Scene) -> Bool {
   claim if self is :released(number, side) { result == is_released(scene, number, side) }
 
@@ -51,71 +51,50 @@ spec fn State.shows_page(self, viewer: Viewer, listing: Listing, page: ScenePage
   }
 }
 
-pub fn State.own_scenes(self, viewer: Viewer, paging: Paging) -> ScenePage {
-  claim @shows_page(viewer, :own, result)
+pub fn State.list_scenes(self, viewer: Viewer, listing: Listing, paging: Paging) -> ScenePage {
+  claim succeeds == @may_list(viewer.role, listing)
+  claim if succeeds { @shows_page(viewer, listing, result) }
 
-  var rows = @scenes.all_by(it => it.own).under(viewer.id)
-  if @last_listed(viewer, :own, paging.from) is some((id, last)) {
-    rows = rows.after((viewer.id, last.submitted_at, last.sequence, id))
+  heading = listing.heading(viewer)
+  if listing is :released(number, _) and not @releases.has(number) { fail error.not_found() }
+
+  var rows = @walk(listing, heading)
+  if @last_listed(viewer, listing, paging.from) is some((id, last)) {
+    rows = rows.after(place(heading, listing.release_of(last), id, last))
   }
 
-  @page(viewer, :own, rows, paging.limit)
+  @page(viewer, listing, rows, paging.limit)
 }
 
-pub fn State.queue(self, viewer: Viewer, paging: Paging) -> ScenePage {
-  claim succeeds == @may_list(viewer.role, :queue)
-  claim if succeeds { @shows_page(viewer, :queue, result) }
-
-  status = viewer.judges().name
-  var rows = @scenes.all_by(it => it.status).under(status)
-  if @last_listed(viewer, :queue, paging.from) is some((id, last)) {
-    rows = rows.after((status, last.submitted_at, last.sequence, id))
+// What the list's scenes are under in its index. Fails if the viewer's role has no such list.
+fn Listing.heading(self, viewer: Viewer) -> Text {
+  match self {
+    :own => viewer.id
+    :queue => viewer.judges().name
+    :collection(side) | :released(_, side) => {
+      viewer.must_see(side)
+      side.name
+    }
   }
-
-  @page(viewer, :queue, rows, paging.limit)
 }
 
-pub fn State.collection(self, viewer: Viewer, collection: Collection, paging: Paging) -> ScenePage {
-  claim succeeds == @may_list(viewer.role, :collection(collection))
-  claim if succeeds { @shows_page(viewer, :collection(collection), result) }
-
-  viewer.must_see(collection)
-  @page(
-    viewer,
-    :collection(collection),
-    @accepted_after(viewer, collection, paging.from),
-    paging.limit,
-  )
+// The release in this scene's Place.
+fn Listing.release_of(self, scene: Scene) -> Int {
+  if self is :own | :queue { return 0 }
+  :accepted(_, first_release) = scene.stage else panic("a scene in a collection was accepted")
+  first_release
 }
 
-pub fn State.released(
-  self,
-  viewer: Viewer,
-  number: Int,
-  collection: Collection,
-  paging: Paging,
-) -> ScenePage {
-  claim succeeds == @may_list(viewer.role, :released(number, collection))
-  claim if succeeds { @shows_page(viewer, :released(number, collection), result) }
+type Walk = store.Iter<Text, Scene, store.InMemory, store.ByIndex<Place>>
 
-  viewer.must_see(collection)
-  if not @releases.has(number) { fail error.not_found() }
-  rows = @accepted_after(viewer, collection, paging.from).through((collection.name, number))
-  @page(viewer, :released(number, collection), rows, paging.limit)
-}
-
-type Walk<Key: store.SavedKey> = store.Iter<Text, Scene, store.InMemory, store.ByIndex<Key>>
-
-fn State.accepted_after(
-  self,
-  viewer: Viewer,
-  collection: Collection,
-  cursor: Str,
-) -> Walk<(Text, Int, Moment, Int, Text)> {
-  rows = @scenes.all_by(it => it.collection).under(collection.name)
-  (id, last) = @last_listed(viewer, :collection(collection), cursor) else return rows
-  :accepted(_, first_release) = last.stage else panic("a scene in a collection was accepted")
-  rows.after((collection.name, first_release, last.submitted_at, last.sequence, id))
+fn State.walk(self, listing: Listing, heading: Str) -> Walk {
+  match listing {
+    :own => @scenes.all_by(it => it.own).under(heading)
+    :queue => @scenes.all_by(it => it.queue).under(heading)
+    :collection(_) => @scenes.all_by(it => it.collection).under(heading)
+    :released(number, _) =>
+      @scenes.all_by(it => it.collection).under(heading).through((heading, number))
+  }
 }
 
 // A cursor is this and the id of a page's last scene. The store's own cursor would show that
@@ -133,18 +112,25 @@ fn State.last_listed(self, viewer: Viewer, listing: Listing, cursor: Str) -> (Te
   id = try cursor.strip_prefix(listing.cursor_prefix(viewer))
   scene = try @scenes.get(id)
 
-  // Scenes only ever leave a queue, and whoever has a queue knows of them all.
-  if listing is :queue or listing.has(viewer, scene) { (id, scene) } else { none }
+  is_from_list = match listing {
+    :own | :collection(_) => listing.has(viewer, scene)
+    // Scenes only ever leave a queue, and whoever has a queue knows of them all.
+    :queue => true
+    // A release shares its collection's cursors.
+    :released(_, side) => Listing.collection(side).has(viewer, scene)
+  }
+
+  if is_from_list { (id, scene) } else { none }
 }
 
 // A proof doesn't know which rows of an index a page takes, so each is checked as it's listed.
 // Still pass a walk of just the list's scenes, since skipping others would take time that could be
 // measured.
-fn State.page<Key: store.SavedKey>(
+fn State.page(
   self,
   viewer: Viewer,
   listing: Listing,
-  take rows: Walk<Key>,
+  take rows: Walk,
   limit: PageSize,
 ) -> ScenePage {
   proved require @may_list(viewer.role, listing)

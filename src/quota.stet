@@ -53,7 +53,7 @@ fn State.recent_scenes(self, person: Str, now: Moment) -> List<Text> {
     result.has(id) == (@scenes.row(id) is some(scene) and counts_against(scene, person, now))
   }
 
-  @scenes.all_by(it => it.designer).after((person, now - 24h)).through(person).keys()
+  @scenes.all_by(it => it.quota).after((person, now - 24h)).through(person).keys()
 }
 
 pub fn State.set_quota(edit self, quota: Quota) { @quota = quota }

@@ -31,8 +31,7 @@ fn list_scenes(
   collection: Collection,
   paging: Paging,
 ) -> ScenePage {
-  database.read(
-    request,
-    state => state.released(state.viewer(caller.id), number, collection, paging),
-  )
+  database.read(request, state => {
+    state.list_scenes(state.viewer(caller.id), :released(number, collection), paging)
+  })
 }

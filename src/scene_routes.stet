@@ -58,11 +58,11 @@ fn list_similar(caller: SignedIn<Text>, request: Request, id: Str, paging: Pagin
 }
 
 fn list_own(caller: SignedIn<Text>, request: Request, paging: Paging) -> ScenePage {
-  database.read(request, state => state.own_scenes(state.viewer(caller.id), paging))
+  database.read(request, state => state.list_scenes(state.viewer(caller.id), :own, paging))
 }
 
 fn list_queue(caller: SignedIn<Text>, request: Request, paging: Paging) -> ScenePage {
-  database.read(request, state => state.queue(state.viewer(caller.id), paging))
+  database.read(request, state => state.list_scenes(state.viewer(caller.id), :queue, paging))
 }
 
 fn list_collection(
@@ -71,7 +71,9 @@ fn list_collection(
   collection: Collection,
   paging: Paging,
 ) -> ScenePage {
-  database.read(request, state => state.collection(state.viewer(caller.id), collection, paging))
+  database.read(request, state => {
+    state.list_scenes(state.viewer(caller.id), :collection(collection), paging)
+  })
 }
 
 fn withdraw(caller: SignedIn<Text>, request: Request, id: Str) -> Response {

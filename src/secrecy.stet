@@ -203,12 +203,7 @@ pub fn listing_keeps_secrets(
   agree(edit one, edit other, tx, state => {
     viewer = state.viewer(tx.user_id)
     _ = state.list_releases(viewer, paging)
-    _ = match listing {
-      :own => state.own_scenes(viewer, paging)
-      :queue => state.queue(viewer, paging)
-      :collection(side) => state.collection(viewer, side, paging)
-      :released(number, side) => state.released(viewer, number, side, paging)
-    }
+    _ = state.list_scenes(viewer, listing, paging)
   })
 }
 

@@ -13,26 +13,32 @@ pub type Role = designer | reviewer | custodian
 // The admin's rank in server/members. The admin hands out the roles, and holds none.
 pub const admin_rank = 1
 
-// The keys of the first three end with a scene's place in a list: its time, its sequence and its
-// id.
+// A scene's place in a list. Its heading is its designer, its status or its collection. Then come
+// its first release, or 0 if the list doesn't go by release, its time, its sequence and its id.
+pub type Place = (Text, Int, Moment, Int, Text)
+
+fn place(heading: Str, release: Int, id: Str, scene: Scene) -> Place {
+  (heading, release, scene.submitted_at, scene.sequence, id)
+}
+
+// Each of the first three serves the Listing of the same name.
 pub data SceneIndexes {
-  own: store.Index<(Text, Moment, Int, Text)>,
-  status: store.Index<(Text, Moment, Int, Text)>,
-  collection: store.Index<(Text, Int, Moment, Int, Text)>,
+  own: store.Index<Place>,
+  queue: store.Index<Place>,
+  collection: store.Index<Place>,
   kind: store.Index<(Text, Text)>,
-  age: store.Index<(Moment, Int)>,
-  designer: store.Index<(Text, Moment)>,  // The quota's proof can't follow a walk of `own`.
+  age: store.Index<(Moment, Int)>,     // Renaming it would reset the cursors of similar scenes.
+  quota: store.Index<(Text, Moment)>,  // The quota's proof can't follow a walk of `own`.
 }
 
 pub SceneIndexes is store.Indexes<Text, Scene> {
   fn add_keys(edit self, id: Text, scene: Scene) {
-    Scene { submitted_at, sequence, .. } = scene
-    @age.add((submitted_at, sequence))
-    @designer.add((scene.designer, submitted_at))
-    @own.add((scene.designer, submitted_at, sequence, id))
-    @status.add((scene.stage.status().name, submitted_at, sequence, id))
+    @age.add((scene.submitted_at, scene.sequence))
+    @quota.add((scene.designer, scene.submitted_at))
+    @own.add(place(scene.designer, release: 0, id, scene))
+    @queue.add(place(scene.stage.status().name, release: 0, id, scene))
     if scene.stage is :accepted(collection, first_release) {
-      @collection.add((collection.name, first_release, submitted_at, sequence, id))
+      @collection.add(place(collection.name, first_release, id, scene))
       @kind.add((collection.name, scene.kind.name))
     }
   }
