@@ -2,8 +2,10 @@
 // minutes and about 3 GB, so the gate doesn't run it. README.md says how to.
 import exec
 import tasks
-import ../test/harness { enter }
-import ../test/mazes { Cast, closet, lounge, start }
+import ../test/cast { Cast }
+import ../test/harness { huge_quota, start }
+import ../test/rooms { closet, lounge }
+import ../test/team { enter }
 
 fn check_bystanders(cast: Cast, seconds: Int) {
   id = cast.team.approved(closet)
@@ -39,7 +41,7 @@ fn check_look_alikes(cast: Cast) {
 }
 
 fn main() {
-  server = start()
+  server = start([huge_quota])
   cast = Cast()
   taken = cast.slow_down_to(15s, mazes_at_a_time: 4_000)
   Console.print("An idle server accepts a scene in {taken}.")

@@ -3,8 +3,10 @@
 import exec
 import tasks
 import web
-import ./harness { enter }
-import ./mazes { Cast, closet, lounge, start }
+import ./cast { Cast }
+import ./harness { huge_quota, start }
+import ./rooms { closet, lounge }
+import ./team { enter }
 
 type Interruption =
   | refused_write
@@ -28,9 +30,8 @@ fn interrupt(cast: Cast, interruption: Interruption, id: Str) {
     :refused_write => cast.publish_as_stranger()
     :login => _ = enter("/login", "rae")
     :submission => _ = cast.team.approved(closet)
-    :release => _ = cast.rivals.custodian.request("/releases", web.Request { method: "POST" })
-    :decline =>
-      _ = cast.rivals.custodian.request("/scenes/{id}/decline", web.Request { method: "POST" })
+    :release => cast.rivals.publish()
+    :decline => cast.rivals.decline(id)
     :withdrawal => _ = cast.team.withdraw(id)
     :look_alike => if cast.rivals.accept(cast.team.approved(lounge(6)), "practice") != "accepted" {
       panic("the look-alike didn't go first")
@@ -40,7 +41,7 @@ fn interrupt(cast: Cast, interruption: Interruption, id: Str) {
 }
 
 fn main() {
-  server = start()
+  server = start([huge_quota])
   cast = Cast()
   taken = cast.slow_down_to(1.5s, mazes_at_a_time: 500)
   for interruption in Interruption.all {

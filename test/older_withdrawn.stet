@@ -2,25 +2,20 @@
 // withdrawal from custodians. It has scene A (see src/rooms.tests) in test and in release 1, and
 // dee has withdrawn it. Eight more scenes are in review, six of them from one millisecond.
 import exec
-import io
-import json { Json }
 import web
-import ./harness { Team, start }
+import ./harness { small_memory, start, unpack }
+import ./team { Team, listed }
 
 const saved_files = embed "older_withdrawn/"
 const a = "515d08ff3abc4509eccb69abed29dd20"
-
-data Titled { title: Text }
-data ScenePage is Json { scenes: List<Titled> }
 
 fn is_warned(person: web.Client, path: Url) -> Bool {
   person.get(path).body.contains(`"withdrawn_by_designer":true`)
 }
 
 fn main() {
-  io.make_folders("data")
-  for (name, contents) in saved_files { io.save("data/{name}", contents) }
-  server = start()
+  unpack(saved_files)
+  server = start([small_memory])
   team = Team.log_in()
   if not is_warned(team.custodian, "/scenes/{a}")
       or not is_warned(team.custodian, "/releases/1/test") {
@@ -31,7 +26,7 @@ fn main() {
     panic("the reviewer is told that it's a test scene")
   }
 
-  titles = team.reviewer.get_json<ScenePage>("/queue").scenes.map(it => it.title)
+  titles = listed(team.reviewer, "/queue").map(it => it.title)
   if titles.join("") != "adbechgf" {
     panic("the older scenes aren't in the order that they were saved")
   }

@@ -5,7 +5,8 @@ import json { Json }
 import tasks
 import unix
 import web
-import ./harness { Cell, Design, Layout, Scene, enter, hire, launch, start }
+import ./harness { launch, small_memory, start }
+import ./team { Cell, Design, Layout, Scene, Team, enter, hire }
 
 const side = 256
 
@@ -51,11 +52,9 @@ fn flood(runaway: web.Client) {
 
 fn main() {
   check_empty_quota()
-  var server = start()
+  var server = start([small_memory])
   admin = enter("/login", "root")
-  designer = hire(admin, "dan", "designer")
-  reviewer = hire(admin, "rae", "reviewer")
-  custodian = hire(admin, "cy", "custodian")
+  team = Team.hired_by(admin)
 
   // The longest route, the most cells to visit, and the robots that take the most work to fit.
   rooms = [
@@ -69,35 +68,34 @@ fn main() {
   ]
   var ids = List<Text>()
   for (layout, collection) in rooms {
-    scene = designer.post_json<Scene>("/scenes", json.encode(Design { layout }))
-    if scene.status != "in_review" { panic("a reachable goal was returned") }
-    _ = reviewer.request("/scenes/{scene.id}/approve", web.Request { method: "POST" })
-    choice = json.object().put("collection", collection).finish()
-    ids.push(custodian.post_json<Scene>("/scenes/{scene.id}/accept", choice).id)
+    id = team.approved(layout)
+    if team.accept(id, collection) != "accepted" { panic("one of the largest rooms was refused") }
+    ids.push(id)
   }
 
-  _ = custodian.request("/releases", web.Request { method: "POST" })
+  team.publish()
   _ = exec.stop(server, :kill, 0s)
-  server = start()
+  server = start([small_memory])
 
   for i, id in ids {
-    if custodian.get_json<Scene>("/scenes/{id}").layout != rooms[i].0 { panic("a room is lost") }
+    if team.custodian.get_json<Scene>("/scenes/{id}").layout != rooms[i].0 {
+      panic("a room is lost")
+    }
   }
 
-  if designer.get_json<Scene>("/scenes/{ids[0]}").layout is not none {
+  if team.designer.get_json<Scene>("/scenes/{ids[0]}").layout is not none {
     panic("the test room leaked")
   }
 
-  release = custodian.get_json<Release>("/releases/1")
+  release = team.custodian.get_json<Release>("/releases/1")
   if release.practice.missing_kinds.size != 7 or release.test.missing_kinds.size != 7 {
     panic("the release's report is wrong")
   }
 
-  waiting = designer.post_json<Scene>("/scenes", json.encode(Design { layout: rooms[1].0 }))
-  _ = reviewer.request("/scenes/{waiting.id}/approve", web.Request { method: "POST" })
-  flood(hire(admin, "dee", "designer"))
-  _ = custodian.post_json<Scene>("/scenes/{waiting.id}/accept", `{"collection":"practice"}`)
-  _ = custodian.request("/releases", web.Request { method: "POST" })
+  waiting = team.approved(rooms[1].0)
+  flood(hire(admin, "dan", "designer"))
+  if team.accept(waiting, "practice") != "accepted" { panic("the flood stopped other work") }
+  team.publish()
 
   // On Windows, :term is a kill.
   stopped = exec.stop(server, :term, 10s)

@@ -2,7 +2,8 @@
 // collection.
 import exec
 import random
-import ./harness { Cell, Layout, Team, enter, hire, start }
+import ./harness { small_memory, start }
+import ./team { Cell, Layout, Team, enter, hire }
 
 const scenes_per_designer = 100  // to stay under the quota
 
@@ -29,13 +30,9 @@ fn check_speed(team: Team, side: Int) {
 }
 
 fn main() {
-  server = start()
+  server = start([small_memory])
   admin = enter("/login", "root")
-  var team = Team {
-    designer: hire(admin, "dee", "designer"),
-    reviewer: hire(admin, "rae", "reviewer"),
-    custodian: hire(admin, "cy", "custodian"),
-  }
+  var team = Team.hired_by(admin)
 
   // The second round keeps the first one's scenes, each of which then has to be enlarged.
   for (count, side) in [(2_000, 64), (200, 256)] {

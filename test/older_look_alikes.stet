@@ -2,36 +2,31 @@
 // opposite sides. It has scene A in test and M in practice (see src/rooms.tests), both in
 // release 1.
 import exec
-import io
-import json { Json }
+import json
 import web
-import ./harness { Cell, Layout, Scene, Team, start }
+import ./harness { small_memory, start, unpack }
+import ./team { Cell, Layout, Scene, Team, listed }
 
-const saved_files = embed "older_data/"
+const saved_files = embed "older_look_alikes/"
 const a = "8f84d648fa6bd61ac738910fb7db30b1"
 const m = "978e1d4b3cf733c9255f0259974d291b"
 const report = `{"kinds":[{"kind":"office","scenes":1}],"missing_kinds":["kitchen","living_room","bedroom","bathroom","hallway","storeroom","workshop"]}`
 
-data ScenePage is Json { scenes: List<Scene> }
-
-fn listed(team: Team, list: Url) -> List<Text> {
-  team.custodian.get_json<ScenePage>(list).scenes.map(it => it.id)
-}
+fn ids_in(team: Team, list: Url) -> List<Text> { listed(team.custodian, list).map(it => it.id) }
 
 fn check_first_release(team: Team) {
   release = json.parse(team.custodian.request("/releases/1", web.Request {}).body)
   is_unchanged = release.at("published_at").text() == "2027-01-08T01:42:11.601Z"
     and release.at("practice").json() == report
     and release.at("test").json() == report
-    and listed(team, "/releases/1/test") == [a]
-    and listed(team, "/releases/1/practice") == [m]
+    and ids_in(team, "/releases/1/test") == [a]
+    and ids_in(team, "/releases/1/practice") == [m]
   if not is_unchanged { panic("release 1 has changed") }
 }
 
 fn main() {
-  io.make_folders("data")
-  for (name, contents) in saved_files { io.save("data/{name}", contents) }
-  server = start()
+  unpack(saved_files)
+  server = start([small_memory])
   team = Team.log_in()
   if team.similar(a) != [(m, 84)] or team.similar(m) != [(a, 84)] {
     panic("the older scenes don't list each other")
@@ -47,8 +42,8 @@ fn main() {
   if team.accept(bare, "practice") != "accepted" { panic("the older pair stopped other work") }
   if team.withdraw(a) != "withdrawn" { panic("the older test scene doesn't seem withdrawn") }
 
-  _ = team.custodian.request("/releases", web.Request { method: "POST" })
-  if listed(team, "/releases/2/test") != [a] or listed(team, "/releases/2/practice") != [m, bare] {
+  team.publish()
+  if ids_in(team, "/releases/2/test") != [a] or ids_in(team, "/releases/2/practice") != [m, bare] {
     panic("release 2 has the wrong scenes")
   }
 
