@@ -21,7 +21,6 @@ The owner has decided these:
 - The custodian chooses the collection, after the review.
 - A copy of a secret room isn't refused on submission, since that would tell its designer that the room is secret. The custodian is shown the match, and can only put the scene in the test collection or decline it.
 - To outsiders a test scene looks like an `approved` one, with its title and kind.
-- Response times needn't hide secrets. A test scene, or a copy of one, takes some tens of nanoseconds longer to show.
 - There are eight fixed kinds, and one is missing from a collection that has no scene of it. Reports count scenes, including copies and deliberately unreachable ones.
 - Look-alikes that an earlier build put on opposite sides stay there, and in releases.
 - There's no limit on all scenes together, and an accepted scene can't be withdrawn.

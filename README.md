@@ -79,6 +79,15 @@ If D overlapping cells differ, and S is the lesser of how many are open in both 
 
 Other writes go ahead meanwhile, and count: the acceptance is refused if its scene is withdrawn, its custodian loses the role, or a look-alike joins the other collection first. They only wait while it's saved, which took about 0.2 s across from those mazes.
 
+## Known limits
+
+- **Response times can show that a scene is joining the test collection,** and aren't required to hide it. With 2,000 practice scenes of 64 by 64, someone with no role waited 3 to 6 ms for a refusal during an acceptance into test, and 1 ms at most during one into practice.
+- **Once the custodian's queue is empty, every scene that still looks `approved` is a test scene.**
+- **An `Idempotency-Key` lasts a day,** and a later repeat is a new request. A repeat gets 409 `already_done` once the caller's role has been set again, even to the same one, or taken away.
+- **A token lasts 30 days.** A person has 20 at most, and another login ends the least recently used.
+- **`/healthz` stays `ok` if the data folder is moved or replaced under a running server.** Writes soon get 503, and the last few that succeeded are only in the old folder.
+- **A full store gives 507 for accepting and publishing until it has more memory.** There's no limit on all scenes together, and about 5,000 of the largest fill `STET_MEMORY=512M`.
+
 ## If a password is stolen
 
 **Anyone's, the admin's too.** Log in, and send `POST /password` with a different password. That ends the old one and every token, the thief's included. Changing `ADMIN_PASSWORD` does nothing for an admin who has already been added.
@@ -157,7 +166,7 @@ An *outsider* is anyone who isn't a custodian now, even the admin or a former cu
 - The reports on the test collection.
 - The layout of any scene that's neither in review nor in practice, apart from which practice room it's a copy of.
 
-This last group of proofs covers the code that decides each answer, which is today's methods of `State`. Reading the request and sending the answer are only tested, and a new method needs its own proofs. They don't cover what outsiders can guess from a custodian's choices, such as declining the copies of a test room. Nor do they cover response times, which do depend very slightly on secrets (see NOTES.md).
+This last group of proofs covers the code that decides each answer, which is today's methods of `State`. Reading the request and sending the answer are only tested, and a new method needs its own proofs. They don't cover what outsiders can guess from a custodian's choices, such as declining the copies of a test room. Nor do they cover response times, which do depend on secrets (see "Known limits").
 
 ## What's checked at run time
 
