@@ -1,26 +1,22 @@
 # Robot Scene Admission
 
-An HTTP service that reviews simulated rooms for a robot's practice and test collections.
+This HTTP service decides which simulated rooms a robot practices in, and which it's tested in. It checks that the robot can do each room's task, and it keeps the test rooms secret and their copies out of practice, so that they stay unfamiliar.
 
-1. A **designer** submits a scene. If the robot can't reach the goal and that wasn't declared deliberate, it's `returned` at once. Otherwise it's `in_review`.
+A *scene* is a room, drawn as a grid, with a start, a goal and the robot's width. It takes four steps:
+
+1. A **designer** submits it. If the robot can't reach the goal and that wasn't declared deliberate, it's `returned` at once. Otherwise it's `in_review`.
 2. A **reviewer** judges its realism, and it's `approved` or `rejected`.
 3. A **custodian** has it `accepted` into the `practice` collection or the secret `test` one, or `declined`. A room can't join one if the other has a copy of it, even rotated or mirrored, or a look-alike.
-4. The custodian publishes numbered releases, each with a report on the kinds of room that are missing.
-
-While a scene is `in_review` or `approved`, its designer can have it `withdrawn`, for good. **That doesn't remove one that has already joined the test collection.** Such a scene looks `approved` to its designer, and a refusal would give it away. So they get the usual 200, and all but custodians then see it as `withdrawn`, but it stays in the test collection and in releases, and still blocks copies and look-alikes. Custodians see it as `accepted`, with `"withdrawn_by_designer": true`, alone and in every list, even an earlier release's.
+4. The custodian publishes a numbered release of the accepted scenes, with a report on the kinds of room that are missing.
 
 ## Running it
+
+Build the server, and start it with a name and a password for its admin:
 
     stet build
     ADMIN_NAME=root ADMIN_PASSWORD='a long password' tmp/main
 
-If sign-up would refuse `ADMIN_PASSWORD`, as when it's short, common or the admin's name, nobody is added. The server then starts with a warning if its data has an admin, and otherwise says why and stops.
-
-It listens on `HOST` and `PORT` (127.0.0.1:8080), and saves its data in the folder `DATA` (data). Keep its log as private as its data, since it shows which scenes were accepted.
-
-A person may have at most `DAILY_SCENES` (200) scenes saved in any 24 hours. If that's set to anything but a whole number of 1 or more, in digits, the server says so and stops before it opens its data.
-
-People sign up by themselves, and can do nothing until the admin gives them a role. Anyone can take a free name, or one that looks like another, so the admin should ask each person for theirs. This takes one scene all the way:
+Then run this in another terminal, with curl 7.82 or later. Three people sign up and are given roles, and they take one scene all the way to a release.
 
 ```sh
 url=http://127.0.0.1:8080
@@ -47,7 +43,55 @@ send $cy POST /scenes/$id/accept '{"collection":"practice"}'
 send $cy POST /releases
 ```
 
+The last reply is release 1. Its `practice` report counts one kitchen, and lists the other seven kinds under `missing_kinds`.
+
 A grid is a rectangle of up to 256 by 256 cells: `.` is floor, `#` is wall, and `A` to `Z` are furniture. The robot is a square, `robot_width` cells across, that moves up, down, left and right. `start` and `goal` place its top left cell, counting from 0. The kinds are `kitchen`, `living_room`, `bedroom`, `bathroom`, `hallway`, `office`, `storeroom` and `workshop`.
+
+People sign up by themselves, and can do nothing until the admin gives them a role. Anyone can take a free name, or one that looks like another, so the admin should ask each person for theirs.
+
+## Settings
+
+The server listens on `HOST` and `PORT` (127.0.0.1:8080), and saves its data in the folder `DATA` (data). Keep its log as private as its data, since it shows which scenes were accepted.
+
+A person may have at most `DAILY_SCENES` (200) scenes saved in any 24 hours. If that's set to anything but a whole number of 1 or more, in digits, the server says so and stops before it opens its data.
+
+If sign-up would refuse `ADMIN_PASSWORD`, as when it's short, common or the admin's name, nobody is added. The server then starts with a warning if its data has an admin, and otherwise says why and stops.
+
+## Routes
+
+| Route | Who | What it does |
+|-|-|-|
+| `POST /join`, `POST /login` | anyone | Takes `name` (not an email address) and `password`, and returns a bearer `token`, which `POST /logout` ends |
+| `POST /password` | anyone signed in | Takes `old_password` and `new_password`, ends all your tokens, and answers as a login does. Gets 403 `bad_password` if the old one is wrong, and 400 if the new one is the same, or sign-up would refuse it |
+| `GET /people` | admin | Lists people and their roles |
+| `PUT`, `DELETE /people/:name/role` | admin | Gives a `role`, or takes it away |
+| `POST /scenes` | designer | Submits a scene. A returned one gets 201 too, and has a `notice`. Over the quota, it gets 429 `quota_reached` and isn't saved |
+| `POST /scenes/:id/withdraw` | designer | Withdraws a scene that you submitted. Gets 404 for anyone else's, and 409 `wrong_stage` unless you see it as `in_review` or `approved` |
+| `GET /scenes` | any role | Lists the scenes that you submitted |
+| `GET /scenes/:id` | any role | Shows a scene, with its `layout` if you may see that. `copy_of` names an accepted scene with the same room |
+| `GET /scenes/:id/similar` | custodian | Lists every other scene, of any status, whose `likeness` to this one is 50 or more |
+| `GET /queue` | reviewer, custodian | Lists the scenes that are waiting for your role |
+| `POST /scenes/:id/approve` | reviewer | Finds the scene realistic |
+| `POST /scenes/:id/reject` | reviewer | Takes a `reason`: `unrealistic_shape`, `unrealistic_furniture`, `unrealistic_task` or `wrong_kind` |
+| `POST /scenes/:id/accept` | custodian | Takes a `collection`. Gets 409 `crosses_divide` if the other has this room, or else 409 `too_similar` if it has a look-alike |
+| `POST /scenes/:id/decline` | custodian | Turns the scene down, and gives no reason |
+| `GET /collections/:collection` | any role | Lists the accepted scenes, released or not |
+| `POST /releases` | custodian | Publishes the next release |
+| `GET /releases`, `GET /releases/:number` | any role | Shows each collection's counts by kind, and its `missing_kinds` |
+| `GET /releases/:number/:collection` | any role | Lists a release's scenes |
+| `GET /healthz` | anyone | Says whether the server is ready |
+
+Only custodians are shown anything about the test collection. To everyone else a test scene looks like an `approved` one, with its title and kind.
+
+A list has 50 entries to a page. It takes `?limit=` (1 to 200), and `?from=` with the previous page's `next`. Scenes are listed oldest first, and those with one `submitted_at` in the order that they were saved, though a collection or a release first groups them by the release that they joined. Releases are newest first.
+
+Once signed in, you can retry a write safely with an `Idempotency-Key` header. NOTES.md has the finer rules, and the choices that the spec left open.
+
+## Withdrawing a scene
+
+While a scene is `in_review` or `approved`, its designer can have it `withdrawn`, for good.
+
+**That doesn't remove one that has already joined the test collection.** Such a scene looks `approved` to its designer, and a refusal would give it away. So they get the usual 200, and all but custodians then see it as `withdrawn`. It stays in the test collection and in releases, and still blocks copies and look-alikes. Custodians see it as `accepted`, with `"withdrawn_by_designer": true`, alone and in every list, even an earlier release's.
 
 ## Look-alikes
 
@@ -98,94 +142,81 @@ Other writes go ahead meanwhile, and count: the acceptance is refused if its sce
 
 After any theft of the admin's password, go through `GET /people`, since the roles that the thief gave stay until they're taken away. A thief who was a custodian, or appointed one, may have read every test room.
 
-## Routes
+## What's proved, and what's only tested
 
-| Route | Who | What it does |
-|-|-|-|
-| `POST /join`, `POST /login` | anyone | Takes `name` (not an email address) and `password`, and returns a bearer `token`, which `POST /logout` ends |
-| `POST /password` | anyone signed in | Takes `old_password` and `new_password`, ends all your tokens, and answers as a login does. Gets 403 `bad_password` if the old one is wrong, and 400 if the new one is the same, or sign-up would refuse it |
-| `GET /people` | admin | Lists people and their roles |
-| `PUT`, `DELETE /people/:name/role` | admin | Gives a `role`, or takes it away |
-| `POST /scenes` | designer | Submits a scene. A returned one gets 201 too, and has a `notice`. Over the quota, it gets 429 `quota_reached` and isn't saved |
-| `POST /scenes/:id/withdraw` | designer | Withdraws a scene that you submitted. Gets 404 for anyone else's, and 409 `wrong_stage` unless you see it as `in_review` or `approved` |
-| `GET /scenes` | any role | Lists the scenes that you submitted |
-| `GET /scenes/:id` | any role | Shows a scene, with its `layout` if you may see that. `copy_of` names an accepted scene with the same room |
-| `GET /scenes/:id/similar` | custodian | Lists every other scene, of any status, whose `likeness` to this one is 50 or more |
-| `GET /queue` | reviewer, custodian | Lists the scenes that are waiting for your role |
-| `POST /scenes/:id/approve` | reviewer | Finds the scene realistic |
-| `POST /scenes/:id/reject` | reviewer | Takes a `reason`: `unrealistic_shape`, `unrealistic_furniture`, `unrealistic_task` or `wrong_kind` |
-| `POST /scenes/:id/accept` | custodian | Takes a `collection`. Gets 409 `crosses_divide` if the other has this room, or else 409 `too_similar` if it has a look-alike |
-| `POST /scenes/:id/decline` | custodian | Turns the scene down, and gives no reason |
-| `GET /collections/:collection` | any role | Lists the accepted scenes, released or not |
-| `POST /releases` | custodian | Publishes the next release |
-| `GET /releases`, `GET /releases/:number` | any role | Shows each collection's counts by kind, and its `missing_kinds` |
-| `GET /releases/:number/:collection` | any role | Lists a release's scenes |
-| `GET /healthz` | anyone | Says whether the server is ready |
+`stet prove` checks the proofs, which cover every input. `stet test --scripts` runs the tests, which try some.
 
-Whatever concerns the test collection is shown only to custodians. A list takes `?limit=` (up to 200), and `?from=` with the previous page's `next`. Scenes are listed oldest first, and those with one `submitted_at` in the order that they were saved, though a collection or a release first groups them by the release that they joined. Releases are newest first. Once signed in, you can retry a write safely with an `Idempotency-Key` header. NOTES.md has the finer rules, and the choices that the spec left open.
+A rule that's *proved of the data* holds after any series of requests, even by a route that's added later. Those proofs begin with an empty store. They suppose that any data from an earlier build is right, and that the way to recognize a copy hasn't changed since. The rules on who may change what are also checked before each change is saved. The one on look-alikes isn't, since that would hold up other writes.
 
-## What's proved
+A rule that's just called *proved* holds for the code that decides each answer today, so a new route needs its own proofs. Reading the request, passing on the real caller and sending the answer are only tested.
 
-All of these take the server library's word for sign-in and storage. A *person* is an account, so someone with two accounts counts as two people.
+All of the proofs take the server library's word for sign-in and storage. A *person* is an account, so someone with two accounts counts as two people.
 
-**Of the saved data,** after any series of requests, by any route, including one that's added later:
+### Submitting
 
-- A room and its rotated or mirrored copy are never in different collections. That compares the free cells of whole grids, so a moved chair, or floor drawn outside the walls, makes a different room.
-- No scene joins a collection while the other has a look-alike of it, even one from an earlier build, or one that joined while the scene was being compared.
-- In every scene that wasn't returned, the robot fits at the start, and either has a route to the goal, or has none and that was declared. A returned scene really has the fault that's saved with it, and can never be accepted.
-- A scene is accepted only by a custodian, after a reviewer approved it. Those two and its designer are three different people.
-- Only the admin sets roles.
-- Only the person who submitted a scene can withdraw it, and nobody can approve or accept it afterward. One that had already joined the test collection stays there, and in later releases.
-- No request makes anyone an admin. What's proved is that an existing account is never promoted, so a replaced admin is never restored. That sign-up makes no admin is only tested, and so is what a start of the server does to admins.
-- A new scene is dated when it's saved, and never leaves its designer with more scenes under 24 hours old than the quota allows.
-- Releases are numbered from 1 with no gap. Each has exactly the scenes that were accepted before it, and never changes. For both collections, its report has the true count of each kind, and calls a kind missing exactly when it has no such scene.
+- **Proved of the data:** In every scene that wasn't returned, the robot fits at the start, and either has a route to the goal, or has none and that was declared. A returned scene really has the fault that's saved with it, and can never be accepted.
+- **Proved of the data:** A new scene is dated when it's saved, and never takes its designer over the quota.
+- **Proved:** Any designer under the quota may submit. A scene's title, kind, declaration and layout aren't altered when it's saved, fetched or listed.
+- **Only tested:** The check of the robot's route passes those on unchanged. `DAILY_SCENES` becomes the quota, its refusal is a 429, and a repeated submission doesn't count again.
 
-These proofs begin with an empty store. They suppose that any data from an earlier build is right, and that the way to recognize a copy hasn't changed since.
+### Judging
 
-**Of likeness:**
+- **Proved of the data:** A scene is accepted only by a custodian, after a reviewer approved it. Those two and its designer are three different people.
+- **Proved:** A reviewer or a custodian may judge any scene that's waiting for their role, unless they designed or reviewed it. The only other bar to accepting it is a copy or a look-alike in the other collection. Each decision is saved as it was made.
+- **Only tested:** A scene is shown with the right status, notice and `copy_of`.
 
-- Given two plans, their likeness is the best score, as "Look-alikes" defines it. Finding a scene's plan is only tested, and every rule on look-alikes relies on that.
-- It's the same in both directions, and rotating or mirroring either plan doesn't change it.
-- No layout can make a comparison panic or go on forever.
+### Copies
 
-**Of what people can do and see today:**
+- **Proved of the data:** A room and its rotated or mirrored copy are never in different collections. That compares the free cells of whole grids, so a moved chair, or floor drawn outside the walls, makes a different room.
+- **Only tested:** Different rooms aren't taken for copies, and thicker outer walls don't disguise a room. Every room of up to 12 cells is tried, and some larger ones.
 
-- Any designer under the quota may submit, and any custodian may publish.
-- A reviewer or a custodian may judge any scene that's waiting for their role, unless they designed or reviewed it. The only other bar to accepting it is a copy or a look-alike in the other collection. Each decision is saved as it was made.
-- A designer can withdraw their own scene exactly when it looks `in_review` or `approved` to them. The reply says `withdrawn`, and has no notice or layout. A test scene stays accepted, and any other is saved as withdrawn. A refusal changes nothing.
-- A scene that's fetched or listed has `withdrawn_by_designer` exactly when it's a test scene that its designer withdrew, and the reader is a custodian.
-- A scene's title, kind, declaration and layout aren't altered when it's saved, fetched or listed. That the check of the robot's route passes them on unchanged is only tested.
-- A designer or a reviewer who asks for a scene gets its layout in just two cases: it's in the practice collection, or it's in review and they're a reviewer or its designer. So they only see a test room, or a copy of one, as another scene that's in review.
-- An outsider learns no secret by asking for a scene or a release, or by trying to submit, withdraw, judge or publish: they get the same reply or refusal whatever the secrets are. The same goes for whether they're refused a list, which scenes belong in it, and what it says of each.
-- Only a custodian gets a list of similar scenes, and anyone else's refusal depends on no secret. The check of each scene for that list is proved: another scene passes exactly if its likeness is 50 or more, and is given that likeness. Putting the list together is only tested.
-- A release is shown with its saved reports, and only a custodian gets the one on the test collection.
+### Likeness
 
-An *outsider* is anyone who isn't a custodian now, even the admin or a former custodian. A test scene's title and kind aren't secret. These are the *secrets*:
+- **Proved of the data:** No scene joins a collection while the other has a look-alike of it, even one from an earlier build, or one that joined while the scene was being compared.
+- **Proved:** The likeness of two plans is their best score, as "Look-alikes" defines it. It's the same in both directions, and however either is rotated or mirrored. No layout can make a comparison panic or go on forever.
+- **Proved:** Another scene passes the check for a list of similar ones exactly if its likeness is 50 or more, and is given that likeness.
+- **Only tested:** A scene's plan is found correctly, which every rule on look-alikes relies on. A list of similar scenes considers every scene, and no other reply has a likeness.
 
-- Which of the scenes that look approved or withdrawn are in the test collection.
-- The reports on the test collection.
-- The layout of any scene that's neither in review nor in practice, apart from which practice room it's a copy of.
+### Withdrawing
 
-This last group of proofs covers the code that decides each answer, which is today's methods of `State`. Reading the request and sending the answer are only tested, and a new method needs its own proofs. They don't cover what outsiders can guess from a custodian's choices, such as declining the copies of a test room. Nor do they cover response times, which do depend on secrets (see "Known limits").
+- **Proved of the data:** Only the person who submitted a scene can withdraw it, and nobody can approve or accept it afterward. A test scene stays in its collection, and in later releases.
+- **Proved:** A designer can withdraw their own scene exactly when it looks `in_review` or `approved` to them. The reply says `withdrawn`, and has no notice or layout. Any but a test scene is saved as withdrawn, and a refusal changes nothing.
+- **Proved:** A scene that's fetched or listed has `withdrawn_by_designer` exactly when it's a test scene that its designer withdrew, and the reader is a custodian.
+- **Only tested:** A withdrawal gets the right refusal, and can be repeated with its `Idempotency-Key`.
 
-## What's checked at run time
+### Releases and lists
 
-- Each scene on a page is checked to belong to its list, so no list has a scene that it shouldn't.
-- The rules on who may change what, in `State.rules`, are proved, and also checked before each change is saved. The one on look-alikes is only proved, since checking it again would hold up other writes.
+- **Proved of the data:** Releases are numbered from 1 with no gap. Each has exactly the scenes that were accepted before it, and never changes. Its reports have the true count of each kind, and call a kind missing exactly when there's no such scene.
+- **Proved:** Any custodian may publish. A release is shown with its saved reports, and only a custodian gets the one on the test collection.
+- **Checked on every call:** Each scene on a page belongs to its list.
+- **Only tested:** No list leaves a scene out, and each has the right order and pages. Generated runs compare the lists, the reports and the refusals with a plain model.
 
-## What's only tested
+### Secrets
 
-- That no list leaves a scene out, including a release's, and each list's order and pages. Generated runs compare the lists and their order, the reports and the refusals with a plain model.
-- That a plan is the floor that's joined to the start or the goal, which is compared with a plain model, and that a list of similar scenes considers every scene.
-- That no other reply has a likeness, that data with look-alikes on both sides opens and stops no other work, and that comparing takes under two seconds at 2,000 scenes of 64 by 64 and 200 of 256 by 256.
-- That other writes go ahead of a slow acceptance, and that neither fails because of the other. slow/acceptance.stet tries that at full size, which takes some minutes. Run it from an empty folder, with the built server's path in `PROGRAM`, a free port in `PORT` and that port's address in `URL`.
-- That the routes pass on the real caller and send what `State` returns, and that a scene's status, notice and `copy_of` are right.
-- Which refusal a withdrawal gets, that it can be repeated with its `Idempotency-Key`, and that scenes from earlier builds can be withdrawn.
-- That anyone who can sign up can be given a role, that one admin can't give another a role, and that logging out ends a token.
-- That `DAILY_SCENES` becomes the quota, that its refusal is a 429, and that a repeated submission doesn't count again.
-- That a change of password ends the old one and every earlier token, even during a login, another change or a crash, that the old one is refused as the new one, and that a refused change changes nothing.
-- That a start which adds an admin replaces all the others, even if it crashes, and that any other start changes nobody's power.
-- That neither a start nor a change of password takes a password that sign-up refuses, which is compared with sign-up itself.
-- That no route leaks a secret as it's served, even by a page's cursor or a repeated request. Seven scenarios try every route with and without a secret, and among their outsiders are designers, reviewers, the admin, a person with no role and former custodians.
-- That different rooms aren't taken for copies, and that thicker outer walls don't disguise a room. Every room of up to 12 cells is tried, and some larger ones.
-- Malformed input, simultaneous requests, crashes and disk faults, and the largest rooms.
+An *outsider* is anyone who isn't a custodian now, even the admin or a former custodian. There are three *secrets*:
+
+1. Which of the scenes that look approved or withdrawn are in the test collection.
+2. The reports on the test collection.
+3. The layout of any scene that's neither in review nor in practice, apart from which practice room it's a copy of.
+
+Nothing below covers response times, or what outsiders can guess from a custodian's choices, such as declining the copies of a test room. "Known limits" has an example of each.
+
+- **Proved:** An outsider who asks for a scene or a release, or tries to submit, withdraw, judge or publish, gets the same reply or refusal whatever the secrets are. The same goes for whether they're refused a list, which scenes belong in it, and what it says of each.
+- **Proved:** A designer or a reviewer gets a scene's layout in just two cases: it's in the practice collection, or it's in review and they're a reviewer or its designer. So they only see a test room, or a copy of one, as another scene that's in review.
+- **Proved:** Only a custodian gets a list of similar scenes, and anyone else's refusal depends on no secret.
+- **Only tested:** No route leaks a secret as it's served, even by a page's cursor or a repeated request. Seven scenarios try every route with and without a secret, and between them have every sort of outsider.
+
+### People and passwords
+
+- **Proved of the data:** Only the admin sets roles. No existing account is ever made an admin, so a replaced admin is never restored.
+- **Only tested:** Signing up makes no admin, anyone who can sign up can be given a role, one admin can't give another a role, and logging out ends a token.
+- **Only tested:** A start that adds an admin replaces all the others, even if it crashes, and any other start changes nobody's power.
+- **Only tested:** A change of password ends the old one and every earlier token, even during a login, another change or a crash. The old one is refused as the new one, and a refusal changes nothing. Neither a change nor a start takes a password that sign-up refuses.
+
+### Faults, speed and older data
+
+- **Only tested:** The server copes with malformed input, simultaneous requests, crashes, disk faults and the largest rooms.
+- **Only tested:** Data from earlier builds opens, even with look-alikes on both sides. It stops no other work, and its scenes can be withdrawn.
+- **Only tested:** Comparing takes under two seconds at 2,000 scenes of 64 by 64 and 200 of 256 by 256. Other writes go ahead of a slow acceptance, and neither fails because of the other.
+
+slow/acceptance.stet tries a slow acceptance at full size, which takes some minutes. Run it from an empty folder, with the built server's path in `PROGRAM`, a free port in `PORT` and that port's address in `URL`.
