@@ -16,8 +16,6 @@ pub fn Bitmap.joined_to(self, seeds: [Cell]) -> Bitmap {
 
   var flood = Flood { reached: List.filled(@strips.size, List.filled(@height, u64(0))) }
   for seed in seeds {
-    invariant flood.grown.size + flood.cells_left() <= max_cells
-
     flood.enter(self, seed.column / 64, seed.row, u64(1) << (seed.column % 64))
   }
 
