@@ -59,4 +59,5 @@ None.
 - Data from an earlier build may have several admins, until a start adds another. A replaced admin's password and tokens still work, as an ordinary person's.
 - A new password follows sign-up's rules: it has 8 characters to 4,096 bytes, and is neither a common one nor the person's name. Two ways to encode the same accented letter make the same password, as they do at login.
 - A start also refuses an `ADMIN_PASSWORD` that's all spaces, has a control character, or has under 8 characters as it was typed. The password isn't looked at if `ADMIN_NAME` is unset or is already an admin's.
+- After several wrong old passwords, a person's next tries wait, or get 429.
 - A read that began just before a change of password may still be answered, for a second or two. A write isn't saved.
